@@ -1,0 +1,32 @@
+// Slow and obvious versions, written from the spec, for the tests to compare the package with. They
+// keep a Bool for each plate, true if it's long, and call none of the package's functions.
+import ./register { Register }
+import ./row { Place }
+
+pub fn plates(register: Register, length: Int) -> List<Bool> {
+  var marks = List.filled_by(64, k => ((register.seed >> (63 - k)) & 1) == 1)
+  lags = List.filled_by(64, k => k).filter(k => ((register.taps >> k) & 1) == 1)
+  for _ in 0..length {
+    marks.push(lags.count(lag => marks[marks.size - 1 - lag]) % 2 == 1)
+  }
+
+  copy marks[64..]
+}
+
+// What a vehicle has just read when it's at a place, oldest mark first.
+pub data View { place: Place, marks: List<Bool> }
+
+pub fn views(row: [Bool], window: Int) -> List<View> {
+  var all = List<View>()
+  for first in 0..=row.size - window {
+    place = Place { position: first + window - 1, direction: :forward }
+    all.push(View { place, marks: copy row[first..first + window] })
+  }
+
+  for first in reverse 0..row.size - window + 1 {
+    place = Place { position: first, direction: :backward }
+    all.push(View { place, marks: row[first..first + window].reversed() })
+  }
+
+  all
+}
