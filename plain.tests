@@ -30,3 +30,19 @@ pub fn views(row: [Bool], window: Int) -> List<View> {
 
   all
 }
+
+pub fn distance(row: [Bool], window: Int) -> Int {
+  words = views(row, window).map(view => number(view.marks))
+  var least = window
+  for i, word in words {
+    for other in words[..i] { least = min(least, (word ^ other).count_ones()) }
+  }
+
+  least
+}
+
+fn number(marks: [Bool]) -> u64 {
+  var word: u64 = 0
+  for is_long in marks { word = word * 2 + u64(Int(is_long)) }
+  word
+}

@@ -65,6 +65,20 @@ internal inline fn Row.has_window(self, start: Int) -> Bool {
   0 <= start <= @length - @window or @length <= start <= 2 * @length - @window
 }
 
+// Visits each window's start and marks.
+internal inline fn Row.each_window(self, visit: fn(Int, u64)) {
+  for leg in [0, Int(@length)] {
+    for start in leg..leg + @length - @window + 1 { visit(start, @window_at(start)) }
+  }
+}
+
+// The length of the shortest track that has this window.
+internal fn Row.plates_needed(self, start: Int) -> Int {
+  require @has_window(start)
+
+  if start < @length { start + @window } else { 2 * @length - start }
+}
+
 // Where a vehicle is once it has read the mark at this offset.
 internal fn Row.place_at(self, offset: Int) -> Place {
   require 0 <= offset < @trip_size()
