@@ -2,3 +2,17 @@
 // direction, even when some are misread or hidden.
 
 pub module
+
+import ./reading
+import ./register
+import ./row
+import ./track
+
+pub type Plan = track.Plan
+pub type Register = register.Register
+pub type Window = row.Window
+pub type Refusal = track.Refusal
+pub type Track = track.Track
+pub type Mark = reading.Mark
+
+pub const max_length = row.max_length

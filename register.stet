@@ -9,3 +9,18 @@ pub data Register { taps: u64, seed: u64 }
 internal fn Register.step(self, state: u64) -> u64 {
   (state <<% 1) | u64((state & @taps).count_ones() & 1)
 }
+
+// Any one register is unlucky for some windows, so a plan that names none tries these in order.
+// Each has the taps of a primitive polynomial of degree 32, whose period is longer than any track.
+// They were picked from random ones, for the long tracks that they give between them. Tracks that
+// have been built depend on this list, so it may only grow at its end.
+internal const standard_registers: List<Register> = [
+  Register { taps: 0xdec2_a92c, seed: 0x952d_99f7 },
+  Register { taps: 0xa5c5_3f3c, seed: 0x655d_786a },
+  Register { taps: 0xd032_c3f0, seed: 0x559b_d57f },
+  Register { taps: 0x9596_eb93, seed: 0x250f_aafc },
+  Register { taps: 0xbf28_78ec, seed: 0x4c83_10bd },
+  Register { taps: 0x9c31_1b16, seed: 0x4bd9_3758 },
+  Register { taps: 0x89ba_5461, seed: 0xd99b_d235 },
+  Register { taps: 0xc2bb_9265, seed: 0xf470_fc42 },
+]

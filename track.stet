@@ -1,0 +1,94 @@
+// Lays out a track, or refuses to.
+import ./distance
+import ./reading { Mark }
+import ./register { Register, standard_registers }
+import ./row { Length, Row, Window, max_length }
+
+// `length` counts plates. `protection` is how many plates in any `window` of them may be misread or
+// hidden without costing the vehicle its position. With no `register`, the first standard one that
+// gives that protection is used.
+pub data Plan { length: Int, protection: Size, window: Window = 64, register: Register? = none }
+
+// `too_long` holds the longest track that the rest of the plan allows, and `too_much_protection`
+// means that it allows none.
+pub type Refusal = too_long(Int) | too_much_protection | shorter_than_window | over_max_length
+
+Refusal is Shown {
+  fn text(self) -> Text {
+    match self {
+      :too_long(longest) =>
+        "the track is too long for that protection, which allows {longest} plates"
+      :too_much_protection => "not even a track of one window has that much protection"
+      :shorter_than_window => "the track is shorter than its window"
+      :over_max_length => "a track can't have more than {max_length} plates"
+    }
+  }
+}
+
+// `distance` is the fewest marks in which any two windows differ, whichever way each is read.
+pub type Track { row: Row, pub readonly register: Register, pub readonly distance: Int }
+  where distance >= 1
+
+// Generates the plates and measures them. The same plan always gives the same plates, and a longer
+// track from the same register begins with the plates of a shorter one.
+pub fn Track.lay_out(plan: Plan) -> Track fails Refusal {
+  claim if succeeds { result.correction_limit() >= plan.protection }
+  claim if succeeds {
+    result.length() == plan.length and result.window() == plan.window
+  }
+
+  if plan.length < plan.window { fail :shorter_than_window }
+  length = Length.of(plan.length) else fail :over_max_length
+
+  // Two windows that are this close could both be within the protection of one reading.
+  radius = 2 * plan.protection
+  if radius >= plan.window { fail :too_much_protection }
+
+  registers: List<Register> = if plan.register is some(own) { [own] } else { standard_registers }
+  var longest = 0
+  for register in registers {
+    if early_clash(register, length, plan.window, radius) is some(clear_length) {
+      longest = max(longest, clear_length)
+      continue
+    }
+
+    row = Row.generate(register, length, plan.window)
+    match distance.measure(row, radius) {
+      :apart(measured) => return Track { row, register, distance: measured }
+      :too_close(clear_length) => longest = max(longest, clear_length)
+    }
+  }
+
+  fail if longest < plan.window { Refusal.too_much_protection } else { Refusal.too_long(longest) }
+}
+
+// Measuring a hopeless plan in full could take days, so this tries ever longer parts of it, up to
+// about a quarter. If one has windows within the radius, it returns the most plates that don't.
+fn early_clash(register: Register, length: Length, window: Window, radius: Size) -> Int? {
+  for quarterings in reverse 1..16 {
+    part = length >> (2 * quarterings)
+    if part < window { continue }
+    clear_length = distance.clear_length(Row.generate(register, part, window), radius)
+    if clear_length < part { return clear_length }
+  }
+
+  none
+}
+
+pub fn Track.length(self) -> Int { @row.length }
+
+pub fn Track.window(self) -> Int { @row.window }
+
+// How many plates in a window may be misread or hidden. It's at least the plan's protection.
+pub fn Track.correction_limit(self) -> Int {
+  claim result >= 0 and 2 * result < @distance <= 2 * result + 2
+
+  (@distance - 1) / 2
+}
+
+// The plate to fit at a position: long or short.
+pub fn Track.plate(self, position: Int) -> Mark {
+  require 0 <= position < @length()
+
+  if (@row.bits_at(position) >> 63) == 1 { :long } else { :short }
+}
