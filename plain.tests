@@ -1,7 +1,9 @@
 // Slow and obvious versions, written from the spec, for the tests to compare the package with. They
 // keep a Bool for each plate, true if it's long, and call none of the package's functions.
+import ./reading { Mark }
 import ./register { Register }
 import ./row { Place }
+import ./track { Answer, Fix }
 
 pub fn plates(register: Register, length: Int) -> List<Bool> {
   var marks = List.filled_by(64, k => ((register.seed >> (63 - k)) & 1) == 1)
@@ -45,4 +47,32 @@ fn number(marks: [Bool]) -> u64 {
   var word: u64 = 0
   for is_long in marks { word = word * 2 + u64(Int(is_long)) }
   word
+}
+
+// Compares the marks with every view.
+pub fn locate(all: [View], limit: Int, marks: [Mark]) -> Answer {
+  hidden = marks.count(mark => mark is :hidden)
+  var fixes = List<Fix>()
+  for view in all {
+    var misread = 0
+    for k, mark in marks {
+      if mark == (if view.marks[k] { Mark.short } else { Mark.long }) { misread += 1 }
+      if misread > limit { break }
+    }
+
+    if misread <= limit {
+      fixes.push(Fix {
+        position: view.place.position,
+        direction: view.place.direction,
+        misread,
+        hidden,
+      })
+    }
+  }
+
+  match fixes {
+    [] => :unknown(:nothing_fits)
+    [fix] => :found(fix)
+    else => :unknown(:several_fit)
+  }
 }

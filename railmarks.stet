@@ -14,5 +14,9 @@ pub type Window = row.Window
 pub type Refusal = track.Refusal
 pub type Track = track.Track
 pub type Mark = reading.Mark
+pub type Answer = track.Answer
+pub type Fix = track.Fix
+pub type Direction = row.Direction
+pub type Doubt = track.Doubt
 
 pub const max_length = row.max_length

@@ -1,4 +1,20 @@
 // What a vehicle's sensor sees.
+import ./row { Window }
 
 // A plate is long or short. It's hidden if the vehicle passed it but couldn't tell which.
 pub type Mark = short | long | hidden
+
+// The last window of marks, packed as a Row's windows are. `seen` has a bit for each mark that
+// wasn't hidden, and `longs` for each that read long.
+internal data Reading { longs: u64 = 0, seen: u64 = 0 }
+
+// Adds the newest mark, and drops the oldest.
+internal inline fn Reading.push(edit self, mark: Mark, window: Window) {
+  @longs = (@longs <<% 1) | (u64(Int(mark is :long)) << (64 - window))
+  @seen = (@seen <<% 1) | (u64(Int(mark is not :hidden)) << (64 - window))
+}
+
+internal inline fn Reading.hidden_count(self, window: Window) -> Int { window - @seen.count_ones() }
+
+// The marks that were misread, if these were the plates.
+internal inline fn Reading.misreads(self, plates: u64) -> u64 { (@longs ^ plates) & @seen }

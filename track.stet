@@ -1,8 +1,11 @@
 // Lays out a track, or refuses to.
+part locate
+
 import ./distance
-import ./reading { Mark }
+import ./pieces { Index }
+import ./reading { Mark, Reading }
 import ./register { Register, standard_registers }
-import ./row { Length, Row, Window, max_length }
+import ./row { Direction, Length, Row, Window, max_length }
 
 // `length` counts plates. `protection` is how many plates in any `window` of them may be misread or
 // hidden without costing the vehicle its position. With no `register`, the first standard one that
@@ -26,8 +29,12 @@ Refusal is Shown {
 }
 
 // `distance` is the fewest marks in which any two windows differ, whichever way each is read.
-pub type Track { row: Row, pub readonly register: Register, pub readonly distance: Int }
-  where distance >= 1
+pub type Track {
+  row: Row,
+  index: Index,
+  pub readonly register: Register,
+  pub readonly distance: Int,
+} where distance >= 1
 
 // Generates the plates and measures them. The same plan always gives the same plates, and a longer
 // track from the same register begins with the plates of a shorter one.
@@ -54,7 +61,10 @@ pub fn Track.lay_out(plan: Plan) -> Track fails Refusal {
 
     row = Row.generate(register, length, plan.window)
     match distance.measure(row, radius) {
-      :apart(measured) => return Track { row, register, distance: measured }
+      :apart(measured) => {
+        index = Index.new(row, correctable(measured))
+        return Track { row, index, register, distance: measured }
+      }
       :too_close(clear_length) => longest = max(longest, clear_length)
     }
   }
@@ -80,10 +90,14 @@ pub fn Track.length(self) -> Int { @row.length }
 pub fn Track.window(self) -> Int { @row.window }
 
 // How many plates in a window may be misread or hidden. It's at least the plan's protection.
-pub fn Track.correction_limit(self) -> Int {
-  claim result >= 0 and 2 * result < @distance <= 2 * result + 2
+pub fn Track.correction_limit(self) -> Int { correctable(@distance) }
 
-  (@distance - 1) / 2
+// The most errors that leave a reading nearer to its own window than to any other.
+fn correctable(distance: Int) -> Size {
+  require distance >= 1
+  claim 2 * result < distance <= 2 * result + 2
+
+  (distance - 1) / 2
 }
 
 // The plate to fit at a position: long or short.

@@ -1,0 +1,102 @@
+import random
+import ./plain
+import ./reading { Mark }
+import ./track { Fix, Plan, Track }
+import ./weather { damaged, some_track, views_of }
+
+// A window of one mark is its own reverse, so no track has one.
+type UsefulWindow = Int where 2 <= it <= 64
+
+fn fix_at(view: plain.View, misread: Int, hidden: Int) -> Fix {
+  Fix { position: view.place.position, direction: view.place.direction, misread, hidden }
+}
+
+test "errors within the limit give the exact place, from every place" {
+  (window, length) = each((16, 18), (24, 120), (33, 200), (63, 64), (64, 64), (64, 700))
+  track = some_track(window, length)
+  limit = track.correction_limit()
+  var rng = random.new(length)
+  for view in views_of(track) {
+    for misread in [0, rng.below(limit + 1), limit] {
+      marks = damaged(view.marks, misread, limit - misread, edit rng)
+      expect track.locate(marks) == :found(fix_at(view, misread, limit - misread))
+    }
+  }
+}
+
+test "every pair of errors is corrected on a track that allows two" {
+  track = Track.lay_out(Plan { length: 100, protection: 2, window: 24 })
+  for view in views_of(track) {
+    for second in 0..24 {
+      for first in 0..second {
+        var marks = view.marks.map(weather.mark)
+        marks[first] = weather.mark(not view.marks[first])
+        marks[second] = weather.mark(not view.marks[second])
+        expect track.locate(marks) == :found(fix_at(view, 2, 0))
+      }
+    }
+  }
+}
+
+test "no depth of snow gives a wrong place" (window: UsefulWindow, extra: u8, seed: u64) {
+  track = some_track(window, window + extra)
+  var rng = random.new(seed)
+  view = try rng.choice(views_of(track))
+  misread = track.correction_limit()
+  for hidden in 0..=window - misread {
+    answer = track.locate(damaged(view.marks, misread, hidden, edit rng))
+    expect answer == :found(fix_at(view, misread, hidden))
+      or hidden > 0 and answer == :unknown(:several_fit)
+  }
+}
+
+test "the index agrees with a look at every place" (window: UsefulWindow, extra: u8, seed: u64) {
+  track = some_track(window, window + extra)
+  views = views_of(track)
+  limit = track.correction_limit()
+  var rng = random.new(seed)
+  for _ in 0..6 {
+    misread = rng.below(limit + 2)
+    view = try rng.choice(views)
+    marks = damaged(view.marks, misread, rng.below(window - misread + 1), edit rng)
+    expect track.locate(marks) == plain.locate(views, limit, marks)
+  }
+}
+
+test "every reading of a small track gets the plain answer" {
+  track = some_track(8, each(8, 10, 30))
+  views = views_of(track)
+  for code in 0..3.pow(8) {
+    marks = List.filled_by(8, k => Mark.all[code / 3.pow(k) % 3])
+    expect track.locate(marks) == plain.locate(views, track.correction_limit(), marks)
+  }
+}
+
+test "snow over just the plates that tell two places apart leaves the answer unknown" {
+  track = Track.lay_out(Plan { length: 300, protection: 5 })
+  views = views_of(track)
+  for other in views[1..] {
+    var marks = views[0].marks.map(weather.mark)
+    for k in 0..64 {
+      if other.marks[k] != views[0].marks[k] { marks[k] = :hidden }
+    }
+
+    expect track.locate(marks) == :unknown(:several_fit)
+  }
+}
+
+test "marks that run on past the end of the track fit nowhere" {
+  track = Track.lay_out(Plan { length: 300, protection: 3 })
+  outward = List.filled_by(32, k => track.plate(268 + k))
+  expect track.locate(outward + outward.reversed()) == :unknown(:nothing_fits)
+}
+
+test "it takes a full window, and ignores what came before" {
+  track = Track.lay_out(Plan { length: 300, protection: 3 })
+  marks = List.filled_by(64, k => track.plate(100 + k))
+  expect track.locate(marks[..each(0, 1, 63)]) == :unknown(:too_few_marks)
+  expect track.locate(List.filled(10, Mark.hidden) + marks)
+    == :found(Fix { position: 163, direction: :forward, misread: 0, hidden: 0 })
+  expect track.locate(marks.reversed())
+    == :found(Fix { position: 100, direction: :backward, misread: 0, hidden: 0 })
+}

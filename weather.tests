@@ -1,0 +1,32 @@
+// Helpers that make tracks and damage readings, for the other tests.
+import random
+import ./plain
+import ./reading { Mark }
+import ./row { Window }
+import ./track { Plan, Track }
+
+// A track of about this length, or the longest that the window allows.
+pub fn some_track(window: Window, length: Int) -> Track {
+  Track.lay_out(Plan { length, protection: 0, window }) catch reason {
+    :too_long(longest) = reason else fail reason
+    Track.lay_out(Plan { length: longest, protection: 0, window })
+  }
+}
+
+pub fn views_of(track: Track) -> List<plain.View> {
+  plain.views(plain.plates(track.register, track.length()), track.window())
+}
+
+pub fn mark(is_long: Bool) -> Mark {
+  if is_long { :long } else { :short }
+}
+
+// Reads the plates with exactly this many misread, and this many others hidden.
+pub fn damaged(plates: [Bool], misread: Int, hidden: Int, edit rng: random.Rng) -> List<Mark> {
+  var marks = plates.map(mark)
+  for count, at in rng.sample(List.filled_by(plates.size, at => at), misread + hidden) {
+    marks[at] = if count < misread { mark(not plates[at]) } else { :hidden }
+  }
+
+  marks
+}
