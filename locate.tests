@@ -2,10 +2,7 @@ import random
 import ./plain
 import ./reading { Mark }
 import ./track { Fix, Plan, Track }
-import ./weather { damaged, some_track, views_of }
-
-// A window of one mark is its own reverse, so no track has one.
-type UsefulWindow = Int where 2 <= it <= 64
+import ./weather { UsefulWindow, damaged, some_track, views_of }
 
 fn fix_at(view: plain.View, misread: Int, hidden: Int) -> Fix {
   Fix { position: view.place.position, direction: view.place.direction, misread, hidden }

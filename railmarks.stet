@@ -7,6 +7,7 @@ import ./reading
 import ./register
 import ./row
 import ./track
+import ./tracker
 
 pub type Plan = track.Plan
 pub type Register = register.Register
@@ -18,5 +19,6 @@ pub type Answer = track.Answer
 pub type Fix = track.Fix
 pub type Direction = row.Direction
 pub type Doubt = track.Doubt
+pub type Tracker = tracker.Tracker
 
 pub const max_length = row.max_length

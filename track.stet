@@ -28,10 +28,11 @@ Refusal is Shown {
   }
 }
 
-// `distance` is the fewest marks in which any two windows differ, whichever way each is read.
+// `distance` is the fewest marks in which any two windows differ, whichever way each is read. A
+// copy of a Track shares its plates and its index.
 pub type Track {
-  row: Row,
-  index: Index,
+  row: Frozen<Row>,
+  index: Frozen<Index>,
   pub readonly register: Register,
   pub readonly distance: Int,
 } where distance >= 1
@@ -62,8 +63,8 @@ pub fn Track.lay_out(plan: Plan) -> Track fails Refusal {
     row = Row.generate(register, length, plan.window)
     match distance.measure(row, radius) {
       :apart(measured) => {
-        index = Index.new(row, correctable(measured))
-        return Track { row, index, register, distance: measured }
+        index = Frozen.of(Index.new(row, correctable(measured)))
+        return Track { row: Frozen.of(row), index, register, distance: measured }
       }
       :too_close(clear_length) => longest = max(longest, clear_length)
     }
@@ -87,7 +88,7 @@ fn early_clash(register: Register, length: Length, window: Window, radius: Size)
 
 pub fn Track.length(self) -> Int { @row.length }
 
-pub fn Track.window(self) -> Int { @row.window }
+pub fn Track.window(self) -> Window { @row.window }
 
 // How many plates in a window may be misread or hidden. It's at least the plan's protection.
 pub fn Track.correction_limit(self) -> Int { correctable(@distance) }

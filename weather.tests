@@ -5,6 +5,9 @@ import ./reading { Mark }
 import ./row { Window }
 import ./track { Plan, Track }
 
+// A window of one mark is its own reverse, so no track has one.
+pub type UsefulWindow = Int where 2 <= it <= 64
+
 // A track of about this length, or the longest that the window allows.
 pub fn some_track(window: Window, length: Int) -> Track {
   Track.lay_out(Plan { length, protection: 0, window }) catch reason {
