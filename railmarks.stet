@@ -6,6 +6,7 @@ pub module
 import ./reading
 import ./register
 import ./row
+import ./streaks
 import ./track
 import ./tracker
 
@@ -20,5 +21,6 @@ pub type Fix = track.Fix
 pub type Direction = row.Direction
 pub type Doubt = track.Doubt
 pub type Tracker = tracker.Tracker
+pub type Passes = streaks.Passes
 
 pub const max_length = row.max_length

@@ -31,7 +31,7 @@ Refusal is Shown {
 // `distance` is the fewest marks in which any two windows differ, whichever way each is read. A
 // copy of a Track shares its plates and its index.
 pub type Track {
-  row: Frozen<Row>,
+  internal row: Frozen<Row>,
   index: Frozen<Index>,
   pub readonly register: Register,
   pub readonly distance: Int,
