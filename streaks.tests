@@ -1,5 +1,4 @@
 import random
-import ./reading { Mark }
 import ./row { Direction }
 import ./track { Plan, Track }
 import ./tracker { Tracker }
