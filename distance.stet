@@ -25,6 +25,7 @@ internal fn measure(row: Row, radius: Size) -> Measurement {
     least = min(least, search(row, searched).least)
   }
 
+  if least <= radius { panic("the first search missed a pair within its radius") }
   :apart(least)
 }
 

@@ -11,6 +11,9 @@ pub type Answer = found(Fix) | unknown(Doubt)
 // Says where a vehicle is that has just read these marks, oldest first. Only the last window of
 // them counts.
 pub fn Track.locate(self, marks: [Mark]) -> Answer {
+  claim (result == :unknown(:too_few_marks)) == (marks.size < @window())
+  claim @is_plausible(result)
+
   if marks.size < @window() { return :unknown(:too_few_marks) }
 
   var reading = Reading {}
@@ -22,6 +25,8 @@ pub fn Track.locate(self, marks: [Mark]) -> Answer {
 internal type Fits = no_place | only(Int) | several
 
 internal simd fn Track.search(self, reading: Reading) -> Fits {
+  claim if result is :only(start) { @is_fit(start, reading) }
+
   // With this little to go on, every place fits, and even the shortest track has two.
   if reading.seen.count_ones() <= @correction_limit() { return :several }
 
@@ -40,7 +45,7 @@ internal simd fn Track.search(self, reading: Reading) -> Fits {
   fits
 }
 
-inline fn Track.is_fit(self, start: Int, reading: Reading) -> Bool {
+internal inline fn Track.is_fit(self, start: Int, reading: Reading) -> Bool {
   @row.has_window(start) and @misread_count(start, reading) <= @correction_limit()
 }
 
@@ -69,5 +74,15 @@ internal inline fn Track.answer(self, fits: Fits, reading: Reading) -> Answer {
         hidden: reading.hidden_count(@row.window),
       })
     }
+  }
+}
+
+// A fix is on the track, has a whole window of plates behind it, and is within the limit.
+pub spec fn Track.is_plausible(self, answer: Answer) -> Bool {
+  if answer is :found(fix) {
+    behind = if fix.direction is :forward { fix.position + 1 } else { @length() - fix.position }
+    0 <= fix.position < @length() and behind >= @window() and fix.misread <= @correction_limit()
+  } else {
+    true
   }
 }

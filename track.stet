@@ -1,11 +1,11 @@
 // Lays out a track, or refuses to.
-part locate
+part certainty, locate
 
 import ./distance
 import ./pieces { Index }
 import ./reading { Mark, Reading }
 import ./register { Register, standard_registers }
-import ./row { Direction, Length, Row, Window, max_length }
+import ./row { Direction, Length, Row, Window, max_length, top_bits }
 
 // `length` counts plates. `protection` is how many plates in any `window` of them may be misread or
 // hidden without costing the vehicle its position. With no `register`, the first standard one that

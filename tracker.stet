@@ -22,6 +22,7 @@ pub fn Tracker.new(take track: Track) -> Tracker {
 // Takes the next plate's mark, and gives the answer that `locate` would for the marks since the
 // last restart. It only searches the index if the next place along isn't certain.
 pub fn Tracker.read(edit self, mark: Mark) -> Answer {
+  claim @track.is_plausible(result)
   claim never allocates
 
   @reading.push(mark, @track.window())

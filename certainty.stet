@@ -1,0 +1,65 @@
+// Proofs that the search, and the tracker, may stop at a place that's certain.
+part of track
+
+// The true place passes the test of certainty whenever its errors are within the limit.
+pub proof fn within_limit_is_certain(track: Track, start: Int, reading: Reading) {
+  require track.row.has_window(start), (reading.seen & ~top_bits(track.window())) == 0
+  require track.misread_count(start, reading) + reading.hidden_count(track.window())
+    <= track.correction_limit()
+  claim track.is_certain(start, reading)
+
+  hidden_are_counted(reading, track.window())
+}
+
+// A place that passes it has no rival, if the track's distance was measured rightly.
+pub proof fn certain_has_no_rival(track: Track, start: Int, rival: Int, reading: Reading) {
+  require track.row.has_window(start), track.row.has_window(rival)
+  require (reading.seen & ~top_bits(track.window())) == 0
+  require (track.row.window_at(start) ^ track.row.window_at(rival)).count_ones() >= track.distance
+  require track.is_certain(start, reading)
+  claim not track.is_fit(rival, reading)
+
+  differences_are_errors(
+    reading,
+    track.row.window_at(start),
+    track.row.window_at(rival),
+    track.window(),
+  )
+}
+
+// Wherever two windows differ, the mark is hidden or is a misreading of one of them.
+proof fn differences_are_errors(reading: Reading, own: u64, other: u64, window: Window) {
+  require ((reading.seen | own | other) & ~top_bits(window)) == 0
+  claim (own ^ other).count_ones()
+    <= reading.misreads(own).count_ones()
+      + reading.misreads(other).count_ones()
+      + reading.hidden_count(window)
+
+  misread = reading.misreads(own) | reading.misreads(other)
+  hidden = top_bits(window) & ~reading.seen
+  hidden_are_counted(reading, window)
+  covered_count(misread, reading.misreads(own), reading.misreads(other))
+  covered_count(own ^ other, misread, hidden)
+}
+
+proof fn hidden_are_counted(reading: Reading, window: Window) {
+  require (reading.seen & ~top_bits(window)) == 0
+  claim reading.hidden_count(window) == (top_bits(window) & ~reading.seen).count_ones()
+
+  hidden = top_bits(window) & ~reading.seen
+  prove top_bits(window).count_ones() == window
+  prove (hidden | reading.seen) == top_bits(window)
+  disjoint_counts(hidden, reading.seen)
+}
+
+proof fn disjoint_counts(a: u64, b: u64) {
+  require (a & b) == 0
+  claim (a | b).count_ones() == a.count_ones() + b.count_ones()
+}
+
+proof fn covered_count(bits: u64, a: u64, b: u64) {
+  require (bits & ~(a | b)) == 0
+  claim bits.count_ones() <= a.count_ones() + b.count_ones()
+
+  prove bits.count_ones() <= (a | b).count_ones()
+}
