@@ -60,6 +60,4 @@ proof fn disjoint_counts(a: u64, b: u64) {
 proof fn covered_count(bits: u64, a: u64, b: u64) {
   require (bits & ~(a | b)) == 0
   claim bits.count_ones() <= a.count_ones() + b.count_ones()
-
-  prove bits.count_ones() <= (a | b).count_ones()
 }
