@@ -95,3 +95,18 @@ test "whatever happens, it answers as a look at every place would" (
     }
   }
 }
+
+test "two vehicles on one track don't disturb each other" {
+  track = Track.lay_out(Plan { length: 200, protection: 3 })
+  var up = Tracker.new(track), down = Tracker.new(track)
+  for step in 0..200 {
+    is_long = (track.plate(step) is :long) != (step == 70)
+    going_up = up.read(weather.mark(is_long))
+    going_down = down.read(track.plate(199 - step))
+    if step < 63 { continue }
+    expect going_up is :found(fix) and fix.position == step
+    expect going_down is :found(fix) and fix.position == 199 - step
+  }
+
+  expect up.faulty_plates(passes: 1) == [70] and down.faulty_plates(passes: 1).is_empty()
+}
