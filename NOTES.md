@@ -21,5 +21,16 @@
 4. The distance that a track reports is the true one, between all its windows in both directions.
 5. I never get a track with less protection than I asked for: one that's too long is refused.
 6. The same plan always gives the same plates, since they're bolted to the ground.
-7. A plate is reported only if it read wrong on several passes in a row, and then it always is.
-   Snow neither blames a plate nor clears it.
+7. A plate is reported just when it read wrong on several passes in a row, counting the passes on
+   which it was in a window that was found. Snow neither blames a plate nor clears it.
+
+## Other rules
+- "Too long" means too long for the registers that were tried. Another register may go further.
+- A window has at most 64 marks, so that it fits a machine word, and a track at most 2^31 - 1
+  plates, so that the index can use 32-bit offsets.
+- Less than a full window is always unknown, even if only one place would fit it.
+- The track has two ends, and isn't a loop.
+- One right reading takes a plate off the report, so one that's only sometimes wrong comes and goes.
+- A plate in the middle of a damaged stretch isn't reported if no window that has it can be found.
+- Asking for a plate that's off the track, or giving a window, a protection or a count of passes
+  that's outside its type, is the caller's mistake, and panics.
