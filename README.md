@@ -79,10 +79,11 @@ why snow slows it. A track keeps 8 to 16 bytes for each plate, and a tracker 1. 
 ## What's proved and what's tested
 
 Proved:
-- A fix is on the track, with a whole window behind it, and its misread marks are within the limit.
-- Given that the distance was measured rightly, a place whose misread and hidden marks are within
-  the limit is the only one that fits, and the search and the tracker's shortcut lose no rival by
-  stopping at a place that they take as certain.
+- A fix is on the track, with a whole window behind it, and counts no more misread marks than the
+  limit.
+- A place whose misread and hidden marks are within the limit passes the package's test of
+  certainty, and no other place fits when one passes it. That takes the measured distance and the
+  packing of the marks as given.
 - One reading of a plate lengthens or ends that plate's run of wrong readings and no other's, and
   the report lists just the plates whose runs are long enough.
 - `read` never allocates.
@@ -93,6 +94,7 @@ indexes and sums are checked at run time too.
 Only tested, against plain versions that look at every window and every pair:
 - That the plates follow the register, and that marks are packed and turned into a position rightly.
 - That the measured distance, and the longest length in a refusal, are exact.
-- That the index finds every place that fits. So the exact answer within the limit, and the unknown
-  answer when several places fit, are tested and not proved.
+- That the index finds every place that fits, and that a search only stops early at a certain one.
+  So the exact answer within the limit, and the unknown answer when several places fit, are tested
+  and not proved.
 - That the tracker agrees with `locate`, and judges the right plate once for each pass.
