@@ -1,0 +1,58 @@
+// Checks that following a vehicle costs far less than searching for it. Both are timed on the same
+// machine, in turn, and the best of many short runs counts, so other work can't decide the outcome.
+import railmarks { Direction, Mark, Plan, Track, Tracker }
+
+const length = 225_105
+const stretch = 5_000
+const rounds = 40
+
+// A mark takes about a thirtieth as long as a search, and over half as long if it searches too.
+const least_ratio = 6
+
+data TooSlow { tracking: Duration, searching: Duration }
+data Lost {}
+
+// Every window has as many faults as the track allows, some misread and some hidden.
+fn marks_at_the_limit(track: Track, first: Int, direction: Direction) -> List<Mark> {
+  var marks = List.filled_by(stretch, k => track.plate(first + k))
+  for k, edit mark in marks {
+    if k % 64 >= track.correction_limit() { continue }
+    mark = if k % 2 == 0 { :hidden } else if mark is :long { :short } else { :long }
+  }
+
+  if direction is :backward { marks.reverse() }
+  marks
+}
+
+fn time_tracking(track: Track, marks: [Mark]) -> Duration {
+  var tracker = Tracker.new(track), found = 0
+  start = Clock.monotonic()
+  for mark in marks { found += Int(tracker.read(mark) is :found(_)) }
+  elapsed = Clock.monotonic() - start
+  if found != marks.size - 63 { fail Lost {} }
+  elapsed
+}
+
+fn time_searching(track: Track, marks: [Mark]) -> Duration {
+  var found = 0
+  start = Clock.monotonic()
+  for end in 1..=marks.size { found += Int(track.locate(marks[..end]) is :found(_)) }
+  elapsed = Clock.monotonic() - start
+  if found != marks.size - 63 { fail Lost {} }
+  elapsed
+}
+
+fn main() {
+  track = Track.lay_out(Plan { length, protection: 4 })
+  for direction in Direction.all {
+    var tracking = 1h, searching = 1h
+    for round in 0..rounds {
+      marks = marks_at_the_limit(track, round * stretch, direction)
+      tracking = min(tracking, time_tracking(track, marks))
+      searching = min(searching, time_searching(track, marks))
+    }
+
+    Console.print("{stretch} marks {direction}: tracked in {tracking}, searched in {searching}")
+    if tracking * least_ratio > searching { fail TooSlow { tracking, searching } }
+  }
+}
