@@ -66,7 +66,7 @@ internal inline fn Track.answer(self, fits: Fits, reading: Reading) -> Answer {
     :no_place => :unknown(:nothing_fits)
     :several => :unknown(:several_fit)
     :only(start) => {
-      place = @row.place_at(start + @window() - 1)
+      place = @row.place_after(start)
       :found(Fix {
         position: place.position,
         direction: place.direction,

@@ -2,7 +2,7 @@
 // keep a Bool for each plate, true if it's long, and call none of the package's functions.
 import ./reading { Mark }
 import ./register { Register }
-import ./row { Place }
+import ./layout { Place }
 import ./track { Answer, Fix }
 
 pub fn plates(register: Register, length: Int) -> List<Bool> {

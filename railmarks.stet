@@ -3,6 +3,7 @@
 
 pub module
 
+import ./layout
 import ./reading
 import ./register
 import ./row
@@ -18,7 +19,7 @@ pub type Track = track.Track
 pub type Mark = reading.Mark
 pub type Answer = track.Answer
 pub type Fix = track.Fix
-pub type Direction = row.Direction
+pub type Direction = layout.Direction
 pub type Doubt = track.Doubt
 pub type Tracker = tracker.Tracker
 pub type Passes = streaks.Passes

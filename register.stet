@@ -10,6 +10,16 @@ internal fn Register.step(self, state: u64) -> u64 {
   (state <<% 1) | u64((state & @taps).count_ones() & 1)
 }
 
+internal spec fn Register.state_after(self, plates: Int) -> u64 {
+  if plates <= 0 { @seed } else { @step(@state_after(plates - 1)) }
+}
+
+// Whether the register makes the plate at this position a long one.
+pub spec fn Register.is_long(self, position: Int) -> Bool {
+  opaque
+  (@state_after(position + 1) & 1) == 1
+}
+
 // Any one register is unlucky for some windows, so a plan that names none tries these in order.
 // Each has the taps of a primitive polynomial of degree 32, whose period is longer than any track.
 // They were picked from random ones, for the long tracks that they give between them. Tracks that

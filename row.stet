@@ -6,6 +6,8 @@
 //
 // Throughout the package, a window is a u64 whose top bit is the mark that was read first. A long
 // plate is a 1, and the bits below the window are 0.
+import ./bits { bits_count_marks, has_mark, is_within }
+import ./layout { Layout, Place }
 import ./register { Register }
 
 // A window has to fit in a machine word.
@@ -16,28 +18,60 @@ pub const max_length = (1 << 31) - 1
 
 pub type Window = Int where 1 <= it <= max_window
 pub type Length = Int where 1 <= it <= max_length
-pub type Direction = forward | backward
 
-// `position` is the plate that was read last. Plates are numbered from 0, going forward.
-pub data Place { position: Int, direction: Direction }
+internal type Row {
+  pub readonly register: Register,
+  pub readonly length: Length,
+  pub readonly window: Window,
+  words: List<u64>,
+} where window <= length, words.size == length / 32 + 2
+  claim holds_trip(@words, @register, @length, @length)
 
-internal type Row { pub readonly length: Length, pub readonly window: Window, words: List<u64> }
-  where window <= length, words.size == length / 32 + 2
+// Whether the words have this many of the register's plates, on both legs of the trip, and no more.
+spec fn holds_trip(words: [u64], register: Register, length: Int, count: Int) -> Bool {
+  opaque
+  every offset in 0..2 * length {
+    position = min(offset, 2 * length - 1 - offset)
+    is_set(words, offset) == (position < count and register.is_long(position))
+  }
+}
+
+spec fn is_set(words: [u64], offset: Int) -> Bool {
+  0 <= offset < 64 * words.size and has_mark(words[offset / 64], offset % 64)
+}
+
+internal spec fn Row.layout(self) -> Layout {
+  Layout { register: @register, length: @length, window: @window }
+}
 
 internal fn Row.generate(register: Register, length: Length, window: Window) -> Row {
   require window <= length
-  claim result.length == length and result.window == window
+  claim result.register == register and result.length == length and result.window == window
 
   // The spare word lets `bits_at` read past the end.
   var words = List.filled(length / 32 + 2, u64(0)), state = register.seed
   for outward in 0..length {
+    invariant words.size == length / 32 + 2, state == register.state_after(outward)
+    invariant holds_trip(words, register, length, outward)
+
     state = register.step(state)
-    homeward = 2 * length - 1 - outward
-    words[outward / 64] |= (state & 1) << (63 - outward % 64)
-    words[homeward / 64] |= (state & 1) << (63 - homeward % 64)
+    prove ((state & 1) == 1) == register.is_long(outward)
+    put_plate(edit words, outward, state)
+    put_plate(edit words, 2 * length - 1 - outward, state)
   }
 
-  Row { length, window, words }
+  Row { register, length, window, words }
+}
+
+// Copies a register's newest plate to an offset of the trip.
+inline fn put_plate(edit words: List<u64>, offset: Int, state: u64) {
+  require 0 <= offset < 64 * words.size
+  claim words.size == old words.size
+  claim every other in 0..64 * words.size {
+    is_set(words, other) == (is_set(old words, other) or other == offset and (state & 1) == 1)
+  }
+
+  words[offset / 64] |= (state & 1) << (63 - offset % 64)
 }
 
 // The number of marks in the round trip.
@@ -91,4 +125,82 @@ internal fn Row.place_at(self, offset: Int) -> Place {
   }
 }
 
+// Where a vehicle is once it has read the window that starts here.
+internal fn Row.place_after(self, start: Int) -> Place {
+  require @has_window(start)
+
+  @place_at(start + @window - 1)
+}
+
+// The reverse of `place_after`.
+internal spec fn Row.start_of(self, place: Place) -> Int {
+  first = @layout().position_read(place, 0)
+  if place.direction is :forward { first } else { 2 * @length - 1 - first }
+}
+
 internal inline fn top_bits(count: Window) -> u64 { u64.max_value() <<% (64 - count) }
+
+// Each bit that's loaded is the plate that a vehicle passes at that point of the trip.
+internal proof fn bits_are_plates(row: Row, offset: Int, k: Int) {
+  require 0 <= offset, 0 <= k < 64, offset + k < row.trip_size()
+  claim has_mark(row.bits_at(offset), k) == row.register.is_long(row.place_at(offset + k).position)
+
+  loaded_mark(row.words[offset / 64], row.words[offset / 64 + 1], offset % 64, k)
+  prove has_mark(row.bits_at(offset), k) == is_set(row.words, offset + k)
+}
+
+proof fn loaded_mark(first: u64, second: u64, shift: Int, k: Int) {
+  require 0 <= shift < 64, 0 <= k < 64
+  claim has_mark((first <<% shift) | (second >> 1 >> (63 - shift)), k)
+    == if shift + k < 64 { has_mark(first, shift + k) } else { has_mark(second, shift + k - 64) }
+}
+
+// Every start is one place's, and every place has a start.
+internal proof fn start_has_place(row: Row, start: Int) {
+  require row.has_window(start)
+  claim row.layout().has(row.place_after(start)) and row.start_of(row.place_after(start)) == start
+}
+
+internal proof fn place_has_start(row: Row, place: Place) {
+  require row.layout().has(place)
+  claim row.has_window(row.start_of(place)) and row.place_after(row.start_of(place)) == place
+}
+
+// A window has the plates behind its place, and nothing else.
+internal proof fn window_has_plates(row: Row, start: Int) {
+  require row.has_window(start)
+  claim is_within(row.window_at(start), row.window)
+  claim every k in 0..row.window {
+    has_mark(row.window_at(start), k) == row.layout().reads_long(row.place_after(start), k)
+  } by {
+    bits_are_plates(row, start, k)
+    top_bits_keep(row.bits_at(start), row.window, k)
+  }
+
+  top_bits_keep(row.bits_at(start), row.window, 0)
+}
+
+proof fn top_bits_keep(bits: u64, count: Window, k: Int) {
+  require 0 <= k < count
+  claim is_within(bits & top_bits(count), count)
+  claim has_mark(bits & top_bits(count), k) == has_mark(bits, k)
+}
+
+// The number of bits in which two windows differ.
+internal spec fn Row.gap(self, a: Int, b: Int) -> Int {
+  if @has_window(a) and @has_window(b) { (@window_at(a) ^ @window_at(b)).count_ones() } else { 0 }
+}
+
+internal proof fn gap_counts_differences(row: Row, a: Int, b: Int) {
+  require row.has_window(a), row.has_window(b)
+  claim row.gap(a, b) == row.layout().differences(row.place_after(a), row.place_after(b))
+
+  (one, other) = (row.place_after(a), row.place_after(b))
+  window_has_plates(row, a)
+  window_has_plates(row, b)
+  bits_count_marks(
+    row.window_at(a) ^ row.window_at(b),
+    row.window,
+    k => row.layout().reads_long(one, k) != row.layout().reads_long(other, k),
+  )
+}

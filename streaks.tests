@@ -1,5 +1,5 @@
 import random
-import ./row { Direction }
+import ./layout { Direction }
 import ./track { Plan, Track }
 import ./tracker { Tracker }
 import ./weather

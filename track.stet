@@ -2,10 +2,11 @@
 part certainty, locate
 
 import ./distance
+import ./layout { Direction }
 import ./pieces { Index }
 import ./reading { Mark, Reading }
 import ./register { Register, standard_registers }
-import ./row { Direction, Length, Row, Window, max_length, top_bits }
+import ./row { Length, Row, Window, bits_are_plates, max_length, top_bits }
 
 // `length` counts plates. `protection` is how many plates in any `window` of them may be misread or
 // hidden without costing the vehicle its position. With no `register`, the first standard one that
@@ -31,11 +32,12 @@ Refusal is Shown {
 // `distance` is the fewest marks in which any two windows differ, whichever way each is read. A
 // copy of a Track shares its plates and its index.
 pub type Track {
-  internal row: Frozen<Row>,
+  internal readonly row: Frozen<Row>,
   index: Frozen<Index>,
   pub readonly register: Register,
   pub readonly distance: Int,
 } where distance >= 1
+  claim @register == @row.register
 
 // Generates the plates and measures them. The same plan always gives the same plates, and a longer
 // track from the same register begins with the plates of a shorter one.
@@ -104,6 +106,8 @@ fn correctable(distance: Int) -> Size {
 // The plate to fit at a position: long or short.
 pub fn Track.plate(self, position: Int) -> Mark {
   require 0 <= position < @length()
+  claim result == if @register.is_long(position) { Mark.long } else { Mark.short }
 
+  proof bits_are_plates(@row, position, 0)
   if (@row.bits_at(position) >> 63) == 1 { :long } else { :short }
 }
