@@ -37,7 +37,7 @@ pub type Track {
   pub readonly register: Register,
   pub readonly distance: Int,
 } where distance >= 1
-  claim @register == @row.register
+  claim @register == @row.register and identical(@index.row, @row)
 
 // Generates the plates and measures them. The same plan always gives the same plates, and a longer
 // track from the same register begins with the plates of a shorter one.

@@ -1,0 +1,81 @@
+// Words and lemmas for proofs about a counting sort, which the index and the measuring both use.
+// Item i has the key `keys[i]`, and an item whose key is negative is left out.
+
+// How many of the first `count` items have this key.
+internal spec fn tally(keys: [Int], key: Int, count: Int) -> Int {
+  decreases count
+  claim result >= 0
+
+  if count <= 0 { return 0 }
+  tally(keys, key, count - 1) + Int(count <= keys.size and keys[count - 1] == key)
+}
+
+// Where the items with this key begin, once they're sorted.
+internal spec fn first_slot(keys: [Int], key: Int) -> Int {
+  decreases key
+  claim result >= 0
+
+  if key <= 0 { 0 } else { first_slot(keys, key - 1) + tally(keys, key - 1, keys.size) }
+}
+
+// Where an item goes.
+internal spec fn slot(keys: [Int], item: Int) -> Int {
+  require 0 <= item < keys.size
+
+  first_slot(keys, keys[item]) + tally(keys, keys[item], item)
+}
+
+// Whether the items in `from..to` are in their slots.
+internal spec fn are_placed(sorted: [u32], keys: [Int], from: Int, to: Int) -> Bool {
+  opaque
+  every item in 0..keys.size {
+    if from <= item < to and keys[item] >= 0 {
+      slot(keys, item) < sorted.size and sorted[slot(keys, item)] == item
+    }
+  }
+}
+
+proof fn tally_grows(keys: [Int], key: Int, fewer: Int, more: Int) {
+  require fewer <= more
+  claim tally(keys, key, fewer) <= tally(keys, key, more)
+}
+
+internal proof fn first_slot_grows(keys: [Int], low: Int, high: Int) {
+  require low <= high
+  claim first_slot(keys, low) <= first_slot(keys, high)
+}
+
+internal proof fn slot_is_with_its_key(keys: [Int], item: Int) {
+  require 0 <= item < keys.size, keys[item] >= 0
+  claim first_slot(keys, keys[item]) <= slot(keys, item) < first_slot(keys, keys[item] + 1)
+
+  tally_grows(keys, keys[item], item + 1, keys.size)
+}
+
+proof fn slots_differ(keys: [Int], a: Int, b: Int) {
+  require 0 <= a < b < keys.size, keys[a] >= 0, keys[b] >= 0
+  claim slot(keys, a) != slot(keys, b)
+
+  slot_is_with_its_key(keys, a)
+  slot_is_with_its_key(keys, b)
+  if keys[a] == keys[b] {
+    tally_grows(keys, keys[a], a + 1, b)
+  } else {
+    first_slot_grows(keys, min(keys[a], keys[b]) + 1, max(keys[a], keys[b]))
+  }
+}
+
+// Putting an item in its slot disturbs no other.
+internal proof fn placing_keeps_others(sorted: [u32], keys: [Int], from: Int, to: Int, item: u32) {
+  require item < keys.size, keys[item] >= 0, slot(keys, item) < sorted.size
+  require are_placed(sorted, keys, from, to), from <= to, item == from - 1 or item == to
+
+  spec after = sorted.with_item_at(slot(keys, item), item)
+  claim are_placed(after, keys, min(from, item), max(to, item + 1))
+
+  prove every other in 0..keys.size {
+    if other != item and keys[other] >= 0 { slot(keys, other) != slot(keys, item) }
+  } by {
+    slots_differ(keys, min(other, item), max(other, item))
+  }
+}
