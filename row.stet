@@ -99,13 +99,6 @@ internal inline fn Row.has_window(self, start: Int) -> Bool {
   0 <= start <= @length - @window or @length <= start <= 2 * @length - @window
 }
 
-// Visits each window's start and marks.
-internal inline fn Row.each_window(self, visit: fn(Int, u64)) {
-  for leg in [0, Int(@length)] {
-    for start in leg..leg + @length - @window + 1 { visit(start, @window_at(start)) }
-  }
-}
-
 // The length of the shortest track that has this window.
 internal fn Row.plates_needed(self, start: Int) -> Int {
   require @has_window(start)
@@ -203,4 +196,11 @@ internal proof fn gap_counts_differences(row: Row, a: Int, b: Int) {
     row.window,
     k => row.layout().reads_long(one, k) != row.layout().reads_long(other, k),
   )
+}
+
+internal proof fn gap_is_at_most_a_window(row: Row, a: Int, b: Int) {
+  require row.has_window(a), row.has_window(b)
+  claim row.gap(a, b) <= row.window
+
+  gap_counts_differences(row, a, b)
 }

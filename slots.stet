@@ -79,3 +79,50 @@ internal proof fn placing_keeps_others(sorted: [u32], keys: [Int], from: Int, to
     slots_differ(keys, min(other, item), max(other, item))
   }
 }
+
+// Every slot among a key's has an item with that key.
+internal proof fn slot_is_taken(keys: [Int], key: Int, at: Int, count: Int) {
+  require key >= 0, count <= keys.size, 0 <= at - first_slot(keys, key) < tally(keys, key, count)
+  decreases count
+  claim any item in 0..keys.size { keys[item] == key and slot(keys, item) == at }
+
+  if at - first_slot(keys, key) < tally(keys, key, count - 1) {
+    slot_is_taken(keys, key, at, count - 1)
+  } else {
+    prove keys[count - 1] == key and slot(keys, count - 1) == at
+  }
+}
+
+// Whether a list has just the items with this key, and each of them once.
+internal spec fn is_bucket(items: [u32], keys: [Int], key: Int) -> Bool {
+  opaque
+  (every at, item in items {
+    item < keys.size and keys[item] == key and tally(keys, key, item) == at
+  })
+    and every item in 0..keys.size {
+      if keys[item] == key {
+        tally(keys, key, item) < items.size and items[tally(keys, key, item)] == item
+      }
+    }
+}
+
+internal proof fn slots_are_a_bucket(sorted: [u32], keys: [Int], key: Int) {
+  require key >= 0, are_placed(sorted, keys, 0, keys.size), first_slot(keys, key + 1) <= sorted.size
+
+  spec items = sorted[first_slot(keys, key)..first_slot(keys, key + 1)]
+  claim is_bucket(items, keys, key)
+
+  prove every at, item in items {
+    item < keys.size and keys[item] == key and tally(keys, key, item) == at
+  } by {
+    slot_is_taken(keys, key, first_slot(keys, key) + at, keys.size)
+  }
+
+  prove every item in 0..keys.size {
+    if keys[item] == key {
+      tally(keys, key, item) < items.size and items[tally(keys, key, item)] == item
+    }
+  } by {
+    slot_is_with_its_key(keys, item)
+  }
+}

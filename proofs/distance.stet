@@ -1,0 +1,88 @@
+// What the search for close pairs is proved to find.
+part of distance
+
+spec fn is_pair(row: Row, a: Int, b: Int) -> Bool {
+  a != b and row.has_window(a) and row.has_window(b)
+}
+
+// Whether a distance is a whole window, or else some pair's.
+spec fn is_real_gap(row: Row, gap: Int) -> Bool {
+  opaque
+  gap == row.window or any a: Int {
+    any b: Int { is_pair(row, a, b) and row.gap(a, b) == gap }
+  }
+}
+
+// Whether a length is the whole row's, or else one more plate would complete a close pair.
+spec fn is_real_end(row: Row, radius: Int, length: Int) -> Bool {
+  opaque
+  length == row.length or any a: Int {
+    any b: Int {
+      is_pair(row, a, b) and row.gap(a, b) <= radius and plates_for_both(row, a, b) == length + 1
+    }
+  }
+}
+
+// Whether nothing was made up.
+spec fn Findings.are_real(self, row: Row, radius: Int) -> Bool {
+  is_real_gap(row, @least) and is_real_end(row, radius, @clear_length)
+}
+
+// Whether this pair wasn't missed.
+spec fn Findings.allow_for(self, row: Row, radius: Int, a: Int, b: Int) -> Bool {
+  not is_pair(row, a, b)
+    or @least <= row.gap(a, b)
+      and (row.gap(a, b) > radius or @clear_length < plates_for_both(row, a, b))
+}
+
+spec fn Findings.allow_for_mask(self, row: Row, radius: Int, mask: u64) -> Bool {
+  opaque
+  every a: Int {
+    every b: Int {
+      if agree(row, mask, a, b) { @allow_for(row, radius, a, b) }
+    }
+  }
+}
+
+spec fn Findings.include(self, other: Findings) -> Bool {
+  @least <= other.least and @clear_length <= other.clear_length
+}
+
+spec fn agree(row: Row, mask: u64, a: Int, b: Int) -> Bool {
+  row.has_window(a) and row.has_window(b) and (row.window_at(a) & mask) == (row.window_at(b) & mask)
+}
+
+proof fn close_pair_agrees(row: Row, masks: [u64], radius: Int, a: Int, b: Int) {
+  require covering.covers(masks, radius), is_pair(row, a, b), row.gap(a, b) <= radius
+  claim any mask in masks { agree(row, mask, a, b) }
+
+  (one, other) = (row.window_at(a), row.window_at(b))
+  prove covering.leaves_out(masks, one ^ other)
+  prove every mask in masks {
+    if (mask & (one ^ other)) == 0 { (one & mask) == (other & mask) }
+  }
+}
+
+// Whether just the row's windows have buckets.
+spec fn are_keys_of(keys: [Int], row: Row) -> Bool {
+  keys.size == row.trip_size() and every start, key in keys { (key >= 0) == row.has_window(start) }
+}
+
+spec fn bucket_keys(row: Row, mask: u64, bucket_bits: Int) -> [Int] {
+  opaque
+
+  require 1 <= bucket_bits <= 32
+  claim result.size == row.trip_size()
+  claim every start, key in result {
+    key
+      == if row.has_window(start) {
+        bucket_of(row.window_at(start) & mask, bucket_bits)
+      } else {
+        -1
+      }
+  }
+
+  range_list(0, row.trip_size()).map(start => {
+    if row.has_window(start) { bucket_of(row.window_at(start) & mask, bucket_bits) } else { -1 }
+  })
+}
