@@ -3,7 +3,8 @@
 part proofs/distance
 
 import ./covering
-import ./row { Row }
+import ./layout { Place, length_is_ignored, less_stays_apart }
+import ./row { Row, gap_counts_differences, gap_is_at_most_a_window, place_has_start }
 import ./slots { are_placed, first_slot, is_bucket, slot, tally }
 
 // `too_close` holds the most plates that could be kept, from the start of the row, without two
@@ -12,27 +13,46 @@ internal type Measurement = apart(Int) | too_close(Int)
 
 // Returns the exact distance, unless some pair of windows differs in `radius` marks or fewer.
 internal fn measure(row: Row, radius: Size) -> Measurement {
-  claim if result is :apart(distance) { distance > radius }
+  spec plates = row.layout()
+  claim match result {
+    :apart(distance) => distance > radius and plates.has_distance(distance)
+    :too_close(length) =>
+      row.window - 1 <= length < row.length and plates.is_clear_up_to(length, radius)
+  }
 
   first = search(row, radius)
+  proof least_is_right(row, radius, first)
+  proof clear_length_is_right(row, radius, first)
+  proof less_stays_apart(plates, plates, radius, first.least)
   if first.least <= radius { return :too_close(first.clear_length) }
 
   // Each search costs more than the last, and often meets the closest pair by luck. So widen it a
   // little at a time, until nothing can be closer than the closest that has been seen.
   var least = first.least, searched = radius
   while searched < least - 1 {
+    invariant searched >= radius and least > radius and plates.keeps_apart(radius)
+    invariant plates.keeps_apart(min(least - 1, searched)) and not plates.keeps_apart(least)
     decreases least - searched
 
     searched = min(searched + 2, least - 1)
-    least = min(least, search(row, searched).least)
+    wider = search(row, searched)
+    proof least_is_right(row, searched, wider)
+    proof less_stays_apart(plates, plates, radius, wider.least)
+    least = min(least, wider.least)
   }
 
-  if least <= radius { panic("the first search missed a pair within its radius") }
   :apart(least)
 }
 
 // The most plates that can be kept without two windows within `radius` of each other.
-internal fn clear_length(row: Row, radius: Size) -> Int { search(row, radius).clear_length }
+internal fn clear_length(row: Row, radius: Size) -> Int {
+  claim result >= row.window - 1
+  claim result == row.length or row.layout().is_clear_up_to(result, radius)
+
+  found = search(row, radius)
+  proof clear_length_is_right(row, radius, found)
+  found.clear_length
+}
 
 // `least` is the distance of the closest pair that was compared, and `clear_length` is the most
 // plates that can be kept without any such pair that's within the radius.
@@ -52,12 +72,7 @@ inline fn plates_for_both(row: Row, a: Int, b: Int) -> Int {
 
 // Compares every pair of windows that is within the radius, and some that aren't.
 fn search(row: Row, radius: Size) -> Findings {
-  claim result.are_real(row, radius) and result.include(Findings.of_none(row))
-  claim every a: Int {
-    every b: Int {
-      row.gap(a, b) > radius or result.allow_for(row, radius, a, b)
-    }
-  }
+  claim result.are_complete(row, radius)
 
   masks = covering.cheapest_masks(row.window, radius, row.window_count())
   var by_mask = List.filled(masks.size, Findings.of_none(row))

@@ -29,3 +29,43 @@ pub spec fn Layout.reads_long(self, place: Place, k: Int) -> Bool {
 pub spec fn Layout.differences(self, a: Place, b: Place) -> Int {
   range_list(0, @window).count(k => @reads_long(a, k) != @reads_long(b, k))
 }
+
+pub spec fn Layout.has_pair(self, a: Place, b: Place) -> Bool { a != b and @has(a) and @has(b) }
+
+// Whether every two windows, whichever way each is read, differ in more than `radius` plates.
+pub spec fn Layout.keeps_apart(self, radius: Int) -> Bool {
+  opaque
+  every a: Place {
+    every b: Place {
+      if @has_pair(a, b) { @differences(a, b) > radius }
+    }
+  }
+}
+
+// Whether this is exactly the fewest plates in which any two windows differ.
+pub spec fn Layout.has_distance(self, distance: Int) -> Bool {
+  @keeps_apart(distance - 1) and not @keeps_apart(distance)
+}
+
+pub spec fn Layout.with_length(self, length: Int) -> Layout { Layout { ..self, length } }
+
+// Whether this many of the plates keep their windows apart, and one more wouldn't.
+pub spec fn Layout.is_clear_up_to(self, length: Int, radius: Int) -> Bool {
+  @with_length(length).keeps_apart(radius) and not @with_length(length + 1).keeps_apart(radius)
+}
+
+// A shorter track, or a smaller radius, is never harder to keep apart.
+internal proof fn less_stays_apart(more: Layout, less: Layout, radius: Int, smaller: Int) {
+  require less == more.with_length(less.length), less.length <= more.length
+  claim if more.keeps_apart(radius) and smaller <= radius { less.keeps_apart(smaller) }
+
+  prove every a: Place {
+    every b: Place { less.differences(a, b) == more.differences(a, b) }
+  } by {
+    length_is_ignored(more, less.length, a, b)
+  }
+}
+
+internal proof fn length_is_ignored(layout: Layout, length: Int, a: Place, b: Place) {
+  claim layout.with_length(length).differences(a, b) == layout.differences(a, b)
+}

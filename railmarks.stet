@@ -11,6 +11,10 @@ import ./streaks
 import ./track
 import ./tracker
 
+pub type Place = layout.Place
+
+pub type Layout = layout.Layout
+
 pub type Plan = track.Plan
 pub type Register = register.Register
 pub type Window = row.Window

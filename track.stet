@@ -2,7 +2,7 @@
 part certainty, locate
 
 import ./distance
-import ./layout { Direction }
+import ./layout { Direction, Layout }
 import ./pieces { Index }
 import ./reading { Mark, Reading }
 import ./register { Register, standard_registers }
@@ -38,6 +38,11 @@ pub type Track {
   pub readonly distance: Int,
 } where distance >= 1
   claim @register == @row.register and identical(@index.row, @row)
+  // The distance is the true one.
+  claim @layout().has_distance(@distance)
+
+// The track's plates, as the claims describe them.
+pub spec fn Track.layout(self) -> Layout { @row.layout() }
 
 // Generates the plates and measures them. The same plan always gives the same plates, and a longer
 // track from the same register begins with the plates of a shorter one.

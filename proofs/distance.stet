@@ -86,3 +86,91 @@ spec fn bucket_keys(row: Row, mask: u64, bucket_bits: Int) -> [Int] {
     if row.has_window(start) { bucket_of(row.window_at(start) & mask, bucket_bits) } else { -1 }
   })
 }
+
+// Whether no two windows among the first `length` plates are within the radius.
+spec fn is_clear(row: Row, length: Int, radius: Int) -> Bool {
+  opaque
+  every a: Int {
+    every b: Int {
+      if is_pair(row, a, b) and plates_for_both(row, a, b) <= length { row.gap(a, b) > radius }
+    }
+  }
+}
+
+// What's true of the row's packed windows is true of its plates.
+proof fn clear_is_apart(row: Row, length: Int, radius: Int) {
+  require length <= row.length
+  claim is_clear(row, length, radius) == row.layout().with_length(length).keeps_apart(radius)
+
+  part = row.layout().with_length(length)
+  if is_clear(row, length, radius) {
+    prove every a: Place {
+      every b: Place {
+        if part.has_pair(a, b) { part.differences(a, b) > radius }
+      }
+    } by {
+      place_has_start(row, a)
+      place_has_start(row, b)
+      pair_has_places(row, length, row.start_of(a), row.start_of(b))
+    }
+  }
+
+  if part.keeps_apart(radius) {
+    prove every a: Int {
+      every b: Int {
+        if is_pair(row, a, b) and plates_for_both(row, a, b) <= length { row.gap(a, b) > radius }
+      }
+    } by {
+      pair_has_places(row, length, a, b)
+    }
+  }
+}
+
+proof fn pair_has_places(row: Row, length: Int, a: Int, b: Int) {
+  require is_pair(row, a, b), length <= row.length
+
+  spec part = row.layout().with_length(length)
+  claim part.has_pair(row.place_after(a), row.place_after(b))
+    == (plates_for_both(row, a, b) <= length)
+  claim part.differences(row.place_after(a), row.place_after(b)) == row.gap(a, b)
+
+  gap_counts_differences(row, a, b)
+  length_is_ignored(row.layout(), length, row.place_after(a), row.place_after(b))
+}
+
+// What a search can have found, once it has compared every pair within the radius.
+spec fn Findings.are_complete(self, row: Row, radius: Int) -> Bool {
+  opaque
+  @are_real(row, radius) and @include(Findings.of_none(row)) and every a: Int {
+    every b: Int { row.gap(a, b) > radius or @allow_for(row, radius, a, b) }
+  }
+}
+
+proof fn least_is_right(row: Row, radius: Int, found: Findings) {
+  require found.are_complete(row, radius)
+  claim row.layout().keeps_apart(min(found.least - 1, radius))
+  claim not row.layout().keeps_apart(found.least)
+
+  // Even the shortest track has this pair: its first window in each direction.
+  gap_is_at_most_a_window(row, 0, row.length)
+  prove is_pair(row, 0, row.length)
+  prove is_clear(row, row.length, min(found.least - 1, radius))
+  prove not is_clear(row, row.length, found.least)
+  clear_is_apart(row, row.length, min(found.least - 1, radius))
+  clear_is_apart(row, row.length, found.least)
+}
+
+proof fn clear_length_is_right(row: Row, radius: Int, found: Findings) {
+  require found.are_complete(row, radius)
+  claim row.window - 1 <= found.clear_length <= row.length
+  claim row.layout().with_length(found.clear_length).keeps_apart(radius)
+  claim found.clear_length == row.length or row.layout().is_clear_up_to(found.clear_length, radius)
+
+  prove is_clear(row, found.clear_length, radius)
+
+  clear_is_apart(row, found.clear_length, radius)
+  if found.clear_length < row.length {
+    prove not is_clear(row, found.clear_length + 1, radius)
+    clear_is_apart(row, found.clear_length + 1, radius)
+  }
+}
