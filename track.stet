@@ -1,8 +1,8 @@
 // Lays out a track, or refuses to.
-part certainty, locate
+part certainty, locate, proofs/plans
 
 import ./distance
-import ./layout { Direction, Layout }
+import ./layout { Direction, Layout, Place, less_stays_apart }
 import ./pieces { Index }
 import ./reading { Mark, Reading }
 import ./register { Register, standard_registers }
@@ -12,6 +12,20 @@ import ./row { Length, Row, Window, bits_are_plates, max_length, top_bits }
 // hidden without costing the vehicle its position. With no `register`, the first standard one that
 // gives that protection is used.
 pub data Plan { length: Int, protection: Size, window: Window = 64, register: Register? = none }
+
+// The registers to try, in order.
+fn Plan.registers(self) -> List<Register> {
+  if @register is some(own) { [own] } else { standard_registers }
+}
+
+// Whether this many plates from a register would give the plan's protection.
+pub spec fn Plan.is_met_by(self, register: Register, length: Int) -> Bool {
+  Layout { register, length, window: @window }.keeps_apart(2 * @protection)
+}
+
+pub spec fn Plan.allows(self, length: Int) -> Bool {
+  any register in @registers() { @is_met_by(register, length) }
+}
 
 // `too_long` holds the longest track that the rest of the plan allows, and `too_much_protection`
 // means that it allows none.
@@ -52,37 +66,72 @@ pub fn Track.lay_out(plan: Plan) -> Track fails Refusal {
     result.length() == plan.length and result.window() == plan.window
   }
 
+  // A plan is refused just when it can't be met, and the reason is true.
+  claim succeeds == (plan.window <= plan.length <= max_length and plan.allows(plan.length))
+  claim if fails :shorter_than_window { plan.length < plan.window }
+  claim if fails :over_max_length { plan.length > max_length }
+  claim if fails :too_much_protection { not plan.allows(plan.window) }
+  claim if fails :too_long(longest) {
+    plan.window <= longest < plan.length and plan.allows(longest) and not plan.allows(longest + 1)
+  }
+
+  // The plates are those of the first register that will do.
+  claim if succeeds {
+    plan.registers().first_where(register => plan.is_met_by(register, plan.length))
+      == result.register
+  }
+
   if plan.length < plan.window { fail :shorter_than_window }
   length = Length.of(plan.length) else fail :over_max_length
 
   // Two windows that are this close could both be within the protection of one reading.
   radius = 2 * plan.protection
-  if radius >= plan.window { fail :too_much_protection }
-
-  registers: List<Register> = if plan.register is some(own) { [own] } else { standard_registers }
-  var longest = 0
-  for register in registers {
-    if early_clash(register, length, plan.window, radius) is some(clear_length) {
-      longest = max(longest, clear_length)
-      continue
-    }
-
-    row = Row.generate(register, length, plan.window)
-    match distance.measure(row, radius) {
-      :apart(measured) => {
-        index = Frozen.of(Index.new(row, correctable(measured)))
-        return Track { row: Frozen.of(row), index, register, distance: measured }
-      }
-      :too_close(clear_length) => longest = max(longest, clear_length)
-    }
+  proof shorter_is_met(plan, plan.window, length)
+  if radius >= plan.window {
+    proof window_is_not_enough(plan)
+    fail :too_much_protection
   }
 
+  registers = plan.registers()
+  var longest = 0
+  for tried, register in registers {
+    invariant longest < length and (longest < plan.window or plan.allows(longest))
+    invariant every k in 0..tried { not plan.is_met_by(registers[k], longest + 1) }
+    invariant every k in 0..tried { not plan.is_met_by(registers[k], length) }
+
+    var clear_length = 0
+    if early_clash(register, length, plan.window, radius) is some(early) {
+      clear_length = early
+    } else {
+      row = Row.generate(register, length, plan.window)
+      match distance.measure(row, radius) {
+        :apart(measured) => {
+          proof less_stays_apart(row.layout(), row.layout(), measured - 1, radius)
+          prove plan.is_met_by(register, length)
+          index = Frozen.of(Index.new(row, correctable(measured)))
+          return Track { row: Frozen.of(row), index, register, distance: measured }
+        }
+        :too_close(kept) => clear_length = kept
+      }
+    }
+
+    prove plan.is_met_by(register, clear_length) and not plan.is_met_by(register, clear_length + 1)
+    proof shorter_is_met(plan, clear_length + 1, length)
+    proof shorter_is_met(plan, min(longest, clear_length) + 1, max(longest, clear_length) + 1)
+    longest = max(longest, clear_length)
+  }
+
+  proof shorter_is_met(plan, longest + 1, plan.window)
   fail if longest < plan.window { Refusal.too_much_protection } else { Refusal.too_long(longest) }
 }
 
 // Measuring a hopeless plan in full could take days, so this tries ever longer parts of it, up to
 // about a quarter. If one has windows within the radius, it returns the most plates that don't.
 fn early_clash(register: Register, length: Length, window: Window, radius: Size) -> Int? {
+  claim if result is some(kept) {
+    kept < length and Layout { register, length, window }.is_clear_up_to(kept, radius)
+  }
+
   for quarterings in reverse 1..16 {
     part = length >> (2 * quarterings)
     if part < window { continue }

@@ -1,0 +1,23 @@
+// Why a refusal's reason is true.
+part of track
+
+proof fn shorter_is_met(plan: Plan, shorter: Int, longer: Int) {
+  claim every register: Register {
+    if shorter <= longer and plan.is_met_by(register, longer) { plan.is_met_by(register, shorter) }
+  } by {
+    plates = Layout { register, length: longer, window: plan.window }
+    less_stays_apart(plates, plates.with_length(shorter), 2 * plan.protection, 2 * plan.protection)
+  }
+}
+
+// A window can't differ from its own reverse in more plates than it has.
+proof fn window_is_not_enough(plan: Plan) {
+  require 2 * plan.protection >= plan.window
+  claim every register: Register { not plan.is_met_by(register, plan.window) } by {
+    plates = Layout { register, length: plan.window, window: plan.window }
+    outward = Place { position: plan.window - 1, direction: :forward }
+    homeward = Place { position: 0, direction: :backward }
+    prove plates.has_pair(outward, homeward)
+      and plates.differences(outward, homeward) <= plan.window
+  }
+}
