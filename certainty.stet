@@ -11,20 +11,35 @@ pub proof fn within_limit_is_certain(track: Track, start: Int, reading: Reading)
   hidden_are_counted(reading, track.window())
 }
 
-// A place that passes it has no rival, if the track's distance was measured rightly.
+// A place that passes it has no rival.
 pub proof fn certain_has_no_rival(track: Track, start: Int, rival: Int, reading: Reading) {
   require track.row.has_window(start), track.row.has_window(rival)
   require (reading.seen & ~top_bits(track.window())) == 0
-  require (track.row.window_at(start) ^ track.row.window_at(rival)).count_ones() >= track.distance
-  require track.is_certain(start, reading)
+  require start != rival, track.is_certain(start, reading)
   claim not track.is_fit(rival, reading)
 
+  start_has_place(track.row, start)
+  start_has_place(track.row, rival)
+  gap_counts_differences(track.row, start, rival)
+  prove track.row.gap(start, rival) >= track.distance
   differences_are_errors(
     reading,
     track.row.window_at(start),
     track.row.window_at(rival),
     track.window(),
   )
+}
+
+internal proof fn certain_is_outcome(track: Track, start: Int, reading: Reading) {
+  require reading.is_tidy(track.window()), track.is_certain(start, reading)
+  claim track.is_outcome(:only(start), reading)
+
+  prove (reading.seen & ~top_bits(track.window())) == 0
+  prove every rival: Int {
+    if track.is_fit(rival, reading) { rival == start }
+  } by {
+    certain_has_no_rival(track, start, rival, reading)
+  }
 }
 
 // Wherever two windows differ, the mark is hidden or is a misreading of one of them.
@@ -50,11 +65,6 @@ proof fn hidden_are_counted(reading: Reading, window: Window) {
   prove top_bits(window).count_ones() == window
   prove (hidden | reading.seen) == top_bits(window)
   disjoint_counts(hidden, reading.seen)
-}
-
-proof fn disjoint_counts(a: u64, b: u64) {
-  require (a & b) == 0
-  claim (a | b).count_ones() == a.count_ones() + b.count_ones()
 }
 
 proof fn covered_count(bits: u64, a: u64, b: u64) {

@@ -17,32 +17,151 @@ pub fn Track.locate(self, marks: [Mark]) -> Answer {
   if marks.size < @window() { return :unknown(:too_few_marks) }
 
   var reading = Reading {}
-  for mark in marks.last_items(@window()) { reading.push(mark, @row.window) }
+  for mark in marks.last_items(@window()) {
+    invariant reading.is_tidy(@row.window)
+
+    reading.push(mark, @row.window)
+  }
+
   @answer(@search(reading), reading)
 }
 
 // `only` holds the start of the window that fits.
 internal type Fits = no_place | only(Int) | several
 
+// Whether this window is one of those that were found to fit.
+spec fn Fits.has(self, start: Int) -> Bool {
+  self is :several or self is :only(own) and own == start
+}
+
+// Whether what was found does fit.
+spec fn Track.is_real(self, fits: Fits, reading: Reading) -> Bool {
+  match fits {
+    :no_place => true
+    :only(start) => @is_fit(start, reading)
+    :several => any a: Int {
+      any b: Int { a != b and @is_fit(a, reading) and @is_fit(b, reading) }
+    }
+  }
+}
+
+// Whether it's what a look at every window would find.
+internal spec fn Track.is_outcome(self, fits: Fits, reading: Reading) -> Bool {
+  @is_real(fits, reading) and every start: Int {
+    if @is_fit(start, reading) { fits.has(start) }
+  }
+}
+
 internal simd fn Track.search(self, reading: Reading) -> Fits {
-  claim if result is :only(start) { @is_fit(start, reading) }
+  proved require reading.is_tidy(@row.window)
+  claim @is_outcome(result, reading)
 
   // With this little to go on, every place fits, and even the shortest track has two.
-  if reading.seen.count_ones() <= @correction_limit() { return :several }
+  if reading.seen.count_ones() <= @correction_limit() {
+    proof everything_fits(self, reading)
+    return :several
+  }
 
-  var fits = Fits.no_place
-  @index.each_candidate(reading, start => {
-    if not @is_fit(start, reading) { return true }
-    if fits is :only(other) and other != start {
+  var fits = Fits.no_place, rest = reading.seen
+  for pieces_left in reverse 1..@correction_limit() + 2 {
+    // A window that fits and hasn't been found is misread in each piece so far.
+    invariant @is_real(fits, reading) and is_head(rest, reading.seen)
+    invariant rest.count_ones() >= pieces_left - 1
+    invariant every start: Int {
+      if @is_fit(start, reading) and not fits.has(start) {
+        (reading.misreads(@row.window_at(start)) & rest).count_ones() < pieces_left - 1
+      }
+    }
+
+    spec before = rest
+    piece = pieces.cut(edit rest, pieces_left)
+    proof cutting_a_piece(reading.seen, before, rest)
+    if @try_piece(reading, piece, edit fits) { break }
+  }
+
+  fits
+}
+
+// Tries each window that may agree with the piece, and returns true if that settles the search.
+inline fn Track.try_piece(self, reading: Reading, piece: u64, edit fits: Fits) -> Bool {
+  proved require reading.is_tidy(@row.window) and is_run(piece, reading.seen)
+  proved require @is_real(fits, reading)
+  claim @is_real(fits, reading) and (not result or @is_outcome(fits, reading))
+  claim every start: Int {
+    if @is_fit(start, reading) and not fits.has(start) {
+      not (old fits).has(start) and (reading.misreads(@row.window_at(start)) & piece) != 0
+    }
+  }
+
+  // The piece may have hidden marks inside it, so try each way of filling them in.
+  probe = @index.probe(reading, piece)
+  var filling = probe.gaps
+  loop {
+    invariant @is_real(fits, reading) and (filling & ~probe.gaps) == 0
+    invariant every start: Int {
+      if @is_fit(start, reading) and not fits.has(start) {
+        not (old fits).has(start) and @is_left(start, reading, piece, probe, filling)
+      }
+    }
+
+    decreases filling
+
+    offsets = @index.offsets_of(Int(probe.known | filling), probe.span)
+    if @try_offsets(reading, offsets, probe.first, edit fits) { return true }
+    prove every start: Int {
+      if @is_fit(start, reading) and not fits.has(start) {
+        probe.part_of(@row.window_at(start)) != (probe.known | filling)
+      }
+    } by {
+      part_is_indexed(@row, start, probe)
+    }
+
+    if filling == 0 { return false }
+    proof next_filling(filling, probe.gaps)
+    filling = (filling - 1) & probe.gaps
+  }
+}
+
+// Tries the windows that start `first` marks before these offsets, and returns true if that settles
+// the search. Many aren't near the reading, or aren't windows at all.
+inline fn Track.try_offsets(
+  self,
+  reading: Reading,
+  offsets: [u32],
+  first: Int,
+  edit fits: Fits,
+) -> Bool {
+  proved require reading.is_tidy(@row.window) and @is_real(fits, reading)
+  claim @is_real(fits, reading) and (not result or @is_outcome(fits, reading))
+  claim every start: Int {
+    if @is_fit(start, reading) and not fits.has(start) {
+      not (old fits).has(start) and every offset in offsets { offset - first != start }
+    }
+  }
+
+  for at, offset in offsets {
+    invariant @is_real(fits, reading)
+    invariant every start: Int {
+      if @is_fit(start, reading) and not fits.has(start) {
+        not (old fits).has(start) and every k in 0..at { offsets[k] - first != start }
+      }
+    }
+
+    start = Int(offset) - first
+    if not @is_fit(start, reading) { continue }
+    if fits is not :no_place and fits != :only(start) {
       fits = :several
-      return false
+      return true
     }
 
     fits = :only(start)
-    not @is_certain(start, reading)
-  })
+    if @is_certain(start, reading) {
+      proof certain_is_outcome(self, start, reading)
+      return true
+    }
+  }
 
-  fits
+  false
 }
 
 internal inline fn Track.is_fit(self, start: Int, reading: Reading) -> Bool {

@@ -3,19 +3,21 @@
 // Cut a reading's visible marks into one more piece than there may be misread marks, and some piece
 // has none. So it's enough to look up where each piece occurs exactly. Windows overlap, so a single
 // table of the marks that follow each offset serves every piece, wherever it lies in the window.
+part proofs/pieces
+
+import ./bits { has_mark }
 import ./reading { Reading }
 import ./row { Row }
 import ./slots { are_placed, first_slot, slot, tally }
 
-type KeyBits = Int where 1 <= it <= 31
+internal type KeyBits = Int where 1 <= it <= 31
 
 // An offset's key is the `key_bits` marks from there on. `offsets` has every offset of the round
 // trip in order of key, and those with key k are at `bounds[k]..bounds[k + 1]`. So the offsets of a
 // piece that's shorter than a key are together too.
 internal type Index {
   pub readonly row: ProofOnly<Row>,
-  key_bits: KeyBits,
-  limit: Size,
+  pub readonly key_bits: KeyBits,
   bounds: List<u32>,
   offsets: List<u32>,
 }
@@ -83,42 +85,73 @@ internal fn Index.new(row: Row, limit: Size) -> Index {
     proof slots.placing_keeps_others(before, keys, offset + 1, keys.size, u32(offset))
   }
 
-  Index { row: proof_only(row), key_bits, limit, bounds, offsets }
+  Index { row: proof_only(row), key_bits, bounds, offsets }
 }
 
-// Offers the start of every window that's within the limit of the reading's visible marks, until
-// `visit` returns false. It may offer a start twice, and offers many that aren't near, or aren't a
-// window's at all. There have to be enough visible marks for each piece to get one.
-internal inline fn Index.each_candidate(self, reading: Reading, visit: fn(Int) -> Bool) {
-  require reading.seen.count_ones() > @limit
+// Whether `part` is all the marks of `whole` up to some point.
+internal spec fn is_head(part: u64, whole: u64) -> Bool { (whole & (part | ~(part -% 1))) == part }
 
-  var rest = reading.seen
-  for pieces_left in reverse 1..@limit + 2 {
-    var piece = rest
-    for _ in 0..rest.count_ones() / pieces_left { rest &= rest - 1 }
-    piece ^= rest
+// Whether `piece` is all the marks of `whole` between two points, and at least one.
+internal spec fn is_run(piece: u64, whole: u64) -> Bool {
+  piece != 0 and is_head(piece, whole & (u64.max_value() >> piece.leading_zeros()))
+}
 
-    // The piece may have hidden marks inside it, so try each way of filling them in.
-    first = piece.leading_zeros()
-    span = min(64 - piece.trailing_zeros() - first, @key_bits)
-    known = Int((reading.longs <<% first) >> (64 - span))
-    gaps = Int((~reading.seen <<% first) >> (64 - span))
-    var filling = gaps
-    loop {
-      decreases filling
+// Takes the newest marks from the rest, and leaves enough for each of the other pieces.
+internal inline fn cut(edit rest: u64, pieces_left: Int) -> u64 {
+  proved require 1 <= pieces_left <= rest.count_ones()
+  claim is_head(rest, old rest) and result == old rest ^ rest and result != 0
+  claim rest.count_ones() >= pieces_left - 1
 
-      for offset in @offsets_of(known | filling, span) {
-        if not visit(Int(offset) - first) { return }
-      }
+  whole = rest
+  for taken in 0..whole.count_ones() / pieces_left {
+    invariant is_head(rest, whole) and rest.count_ones() == whole.count_ones() - taken
 
-      if filling == 0 { break }
-      filling = (filling - 1) & gaps
+    proof dropping_a_mark(rest, whole)
+    rest &= rest - 1
+  }
+
+  whole ^ rest
+}
+
+// What to look up for a piece: the `span` marks that begin `first` marks into the window. `known`
+// has those that read long, and `gaps` those that are hidden.
+internal data Probe { first: Int, span: Int, known: u64, gaps: u64 }
+
+// The same marks of another word.
+internal spec fn Probe.part_of(self, bits: u64) -> u64 {
+  if 0 <= @first < 64 and 1 <= @span <= 64 { (bits <<% @first) >> (64 - @span) } else { 0 }
+}
+
+internal inline fn Index.probe(self, reading: Reading, piece: u64) -> Probe {
+  proved require reading.is_tidy(@row.window) and is_run(piece, reading.seen)
+  claim result.first >= 0 and 1 <= result.span <= @key_bits
+  claim result.first + result.span <= @row.window
+
+  // If the piece has no misread mark, the plates are what's known with some of the gaps filled.
+  claim every plates: u64 {
+    if (reading.misreads(plates) & piece) == 0 {
+      result.part_of(plates) == (result.known | (result.part_of(plates) & result.gaps))
     }
   }
+
+  first = piece.leading_zeros()
+  span = min(64 - piece.trailing_zeros() - first, @key_bits)
+  known = (reading.longs <<% first) >> (64 - span)
+  gaps = (~reading.seen <<% first) >> (64 - span)
+  probe = Probe { first, span, known, gaps }
+  prove every plates: u64 {
+    if (reading.misreads(plates) & piece) == 0 {
+      probe.part_of(plates) == (known | (probe.part_of(plates) & gaps))
+    }
+  } by {
+    filling_the_gaps(reading, piece, probe, plates)
+  }
+
+  probe
 }
 
 // The offsets at which the next `span` marks are `marks`.
-inline fn Index.offsets_of(self, marks: Int, span: Int) -> [u32] {
+internal inline fn Index.offsets_of(self, marks: Int, span: Int) -> [u32] {
   require 1 <= span <= @key_bits
   claim every offset in 0..@row.trip_size() {
     if @row.bits_at(offset) >> (64 - span) == marks {
@@ -143,11 +176,4 @@ inline fn Index.offsets_of(self, marks: Int, span: Int) -> [u32] {
   }
 
   found
-}
-
-proof fn key_extends_piece(bits: u64, span: Int, key_bits: KeyBits) {
-  require 1 <= span <= key_bits
-
-  spec marks = Int(bits >> (64 - span))
-  claim marks << (key_bits - span) <= bits >> (64 - key_bits) < (marks + 1) << (key_bits - span)
 }

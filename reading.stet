@@ -1,4 +1,5 @@
 // What a vehicle's sensor sees.
+import ./bits { is_within }
 import ./row { Window }
 
 // A plate is long or short. It's hidden if the vehicle passed it but couldn't tell which.
@@ -8,8 +9,15 @@ pub type Mark = short | long | hidden
 // wasn't hidden, and `longs` for each that read long.
 internal data Reading { longs: u64 = 0, seen: u64 = 0 }
 
+// Whether it has no bits outside the window, and no hidden mark is long.
+internal spec fn Reading.is_tidy(self, window: Window) -> Bool {
+  is_within(@seen, window) and (@longs & ~@seen) == 0
+}
+
 // Adds the newest mark, and drops the oldest.
 internal inline fn Reading.push(edit self, mark: Mark, window: Window) {
+  claim if (old self).is_tidy(window) { @is_tidy(window) }
+
   @longs = (@longs <<% 1) | (u64(Int(mark is :long)) << (64 - window))
   @seen = (@seen <<% 1) | (u64(Int(mark is not :hidden)) << (64 - window))
 }

@@ -173,7 +173,7 @@ internal proof fn window_has_plates(row: Row, start: Int) {
   top_bits_keep(row.bits_at(start), row.window, 0)
 }
 
-proof fn top_bits_keep(bits: u64, count: Window, k: Int) {
+internal proof fn top_bits_keep(bits: u64, count: Window, k: Int) {
   require 0 <= k < count
   claim is_within(bits & top_bits(count), count)
   claim has_mark(bits & top_bits(count), k) == has_mark(bits, k)

@@ -1,12 +1,16 @@
 // Lays out a track, or refuses to.
-part certainty, locate, proofs/plans
+part certainty, locate, proofs/plans, proofs/search
 
+import ./bits { disjoint_counts, has_mark, same_marks_are_equal, shifted_mark }
 import ./distance
 import ./layout { Direction, Layout, Place, less_stays_apart }
-import ./pieces { Index }
+import ./pieces { Index, Probe, cutting_a_piece, is_head, is_run }
 import ./reading { Mark, Reading }
 import ./register { Register, standard_registers }
-import ./row { Length, Row, Window, bits_are_plates, max_length, top_bits }
+import ./row {
+  Length, Row, Window, bits_are_plates, gap_counts_differences, start_has_place, max_length,
+  top_bits, top_bits_keep,
+}
 
 // `length` counts plates. `protection` is how many plates in any `window` of them may be misread or
 // hidden without costing the vehicle its position. With no `register`, the first standard one that

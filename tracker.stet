@@ -13,6 +13,7 @@ pub type Tracker {
   unjudged: Size = 0,
   streaks: Streaks,
 }
+  claim @reading.is_tidy(@track.window())
 
 // Several trackers can be given the same track, and share its memory.
 pub fn Tracker.new(take track: Track) -> Tracker {
