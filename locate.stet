@@ -13,17 +13,23 @@ pub type Answer = found(Fix) | unknown(Doubt)
 pub fn Track.locate(self, marks: [Mark]) -> Answer {
   claim (result == :unknown(:too_few_marks)) == (marks.size < @window())
   claim @is_plausible(result)
+  claim @is_answer(result, marks)
+  claim @is_exact_within_limit(result, marks) and @never_misleads(result, marks)
+  claim (result == :unknown(:several_fit)) == @do_several_fit(marks)
 
   if marks.size < @window() { return :unknown(:too_few_marks) }
 
   var reading = Reading {}
-  for mark in marks.last_items(@window()) {
-    invariant reading.is_tidy(@row.window)
+  last = marks.last_items(@window())
+  for at, mark in last {
+    invariant reading.holds(last[..at], @row.window)
 
     reading.push(mark, @row.window)
   }
 
-  @answer(@search(reading), reading)
+  fits = @search(reading)
+  proof outcome_keeps_promises(self, fits, reading, marks)
+  @answer(fits, reading)
 }
 
 // `only` holds the start of the window that fits.

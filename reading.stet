@@ -1,5 +1,5 @@
 // What a vehicle's sensor sees.
-import ./bits { is_within }
+import ./bits { has_mark, is_within }
 import ./row { Window }
 
 // A plate is long or short. It's hidden if the vehicle passed it but couldn't tell which.
@@ -14,9 +14,26 @@ internal spec fn Reading.is_tidy(self, window: Window) -> Bool {
   is_within(@seen, window) and (@longs & ~@seen) == 0
 }
 
+// Whether it has the last window of these marks, or all of them if there are fewer.
+internal spec fn Reading.holds(self, marks: [Mark], window: Window) -> Bool {
+  @is_tidy(window) and every k in max(window - marks.size, 0)..window {
+    mark = marks[marks.size - window + k]
+    has_mark(@longs, k) == (mark is :long) and has_mark(@seen, k) == (mark is not :hidden)
+  }
+}
+
 // Adds the newest mark, and drops the oldest.
 internal inline fn Reading.push(edit self, mark: Mark, window: Window) {
   claim if (old self).is_tidy(window) { @is_tidy(window) }
+  claim every k in 0..window - 1 {
+    has_mark(@longs, k) == has_mark(old @longs, k + 1)
+      and has_mark(@seen, k) == has_mark(old @seen, k + 1)
+  }
+
+  claim if (old self).is_tidy(window) {
+    has_mark(@longs, window - 1) == (mark is :long)
+      and has_mark(@seen, window - 1) == (mark is not :hidden)
+  }
 
   @longs = (@longs <<% 1) | (u64(Int(mark is :long)) << (64 - window))
   @seen = (@seen <<% 1) | (u64(Int(mark is not :hidden)) << (64 - window))

@@ -1,15 +1,17 @@
 // Lays out a track, or refuses to.
-part certainty, locate, proofs/plans, proofs/search
+part certainty, locate, promises, proofs/answers, proofs/plans, proofs/search
 
-import ./bits { disjoint_counts, has_mark, same_marks_are_equal, shifted_mark }
+import ./bits {
+  bits_count_marks, disjoint_counts, has_mark, is_within, same_marks_are_equal, shifted_mark,
+}
 import ./distance
 import ./layout { Direction, Layout, Place, less_stays_apart }
 import ./pieces { Index, Probe, cutting_a_piece, is_head, is_run }
 import ./reading { Mark, Reading }
 import ./register { Register, standard_registers }
 import ./row {
-  Length, Row, Window, bits_are_plates, gap_counts_differences, start_has_place, max_length,
-  top_bits, top_bits_keep,
+  Length, Row, Window, bits_are_plates, gap_counts_differences, place_has_start, start_has_place,
+  window_has_plates, max_length, top_bits, top_bits_keep,
 }
 
 // `length` counts plates. `protection` is how many plates in any `window` of them may be misread or
@@ -60,7 +62,9 @@ pub type Track {
   claim @layout().has_distance(@distance)
 
 // The track's plates, as the claims describe them.
-pub spec fn Track.layout(self) -> Layout { @row.layout() }
+pub spec fn Track.layout(self) -> Layout {
+  Layout { register: @register, length: @length(), window: @window() }
+}
 
 // Generates the plates and measures them. The same plan always gives the same plates, and a longer
 // track from the same register begins with the plates of a shorter one.
@@ -151,7 +155,11 @@ pub fn Track.length(self) -> Int { @row.length }
 pub fn Track.window(self) -> Window { @row.window }
 
 // How many plates in a window may be misread or hidden. It's at least the plan's protection.
-pub fn Track.correction_limit(self) -> Int { correctable(@distance) }
+pub fn Track.correction_limit(self) -> Int {
+  claim 2 * result < @distance <= 2 * result + 2
+
+  correctable(@distance)
+}
 
 // The most errors that leave a reading nearer to its own window than to any other.
 fn correctable(distance: Int) -> Size {

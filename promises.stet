@@ -1,0 +1,76 @@
+// What an answer promises, in terms of plates and marks. The claims of `locate` and `read` use
+// these words, and none of it is built. Only the last window of the marks counts.
+part of track
+
+// Whether a mark of the window, where 0 is the oldest, is wrong if the vehicle is at this place.
+pub spec fn Track.is_misread(self, place: Place, marks: [Mark], k: Int) -> Bool {
+  marks.get(marks.size - @window() + k)
+    == if @layout().reads_long(place, k) { Mark.short } else { Mark.long }
+}
+
+pub spec fn Track.is_hidden(self, marks: [Mark], k: Int) -> Bool {
+  marks.get(marks.size - @window() + k) == Mark.hidden
+}
+
+pub spec fn Track.misread_at(self, place: Place, marks: [Mark]) -> Int {
+  range_list(0, @window()).count(k => @is_misread(place, marks, k))
+}
+
+pub spec fn Track.hidden_in(self, marks: [Mark]) -> Int {
+  range_list(0, @window()).count(k => @is_hidden(marks, k))
+}
+
+// Whether a full window of marks could have been read at this place.
+pub spec fn Track.fits(self, place: Place, marks: [Mark]) -> Bool {
+  marks.size >= @window()
+    and @layout().has(place)
+    and @misread_at(place, marks) <= @correction_limit()
+}
+
+pub spec fn Fix.place(self) -> Place { Place { position: @position, direction: @direction } }
+
+// Whether this is the answer that a look at every place would give.
+pub spec fn Track.is_answer(self, answer: Answer, marks: [Mark]) -> Bool {
+  opaque
+  match answer {
+    :found(fix) => (every place: Place { @fits(place, marks) == (place == fix.place()) })
+      and fix.misread == @misread_at(fix.place(), marks)
+      and fix.hidden == @hidden_in(marks)
+    :unknown(:too_few_marks) => marks.size < @window()
+    :unknown(:nothing_fits) => marks.size >= @window()
+      and every place: Place { not @fits(place, marks) }
+    :unknown(:several_fit) => @do_several_fit(marks)
+  }
+}
+
+pub spec fn Track.do_several_fit(self, marks: [Mark]) -> Bool {
+  any a: Place {
+    any b: Place { a != b and @fits(a, marks) and @fits(b, marks) }
+  }
+}
+
+// Wherever the vehicle really is, if its misread and hidden marks are within the limit, the answer
+// is that very place.
+pub spec fn Track.is_exact_within_limit(self, answer: Answer, marks: [Mark]) -> Bool {
+  opaque
+  every truth: Place {
+    if marks.size >= @window()
+        and @layout().has(truth)
+        and @misread_at(truth, marks) + @hidden_in(marks) <= @correction_limit() {
+      answer is :found(fix) and fix.place() == truth
+    }
+  }
+}
+
+// However many marks are hidden, if the misread ones are within the limit, the answer is no other
+// place.
+pub spec fn Track.never_misleads(self, answer: Answer, marks: [Mark]) -> Bool {
+  opaque
+  every truth: Place {
+    if @layout().has(truth)
+        and @misread_at(truth, marks) <= @correction_limit()
+        and answer is :found(fix) {
+      fix.place() == truth
+    }
+  }
+}
