@@ -10,7 +10,17 @@ pub type Passes = Int where 1 <= it <= max_streak
 
 internal type Streaks { by_plate: List<u8> }
 
+// Each plate's run of wrong readings, by position.
+internal spec fn Streaks.lengths(self) -> [u8] { @by_plate }
+
+// A streak after one more reading.
+internal spec fn next_streak(streak: u8, is_wrong: Bool) -> Int {
+  if is_wrong { min(streak + 1, 255) } else { 0 }
+}
+
 internal fn Streaks.new(length: Size) -> Streaks {
+  claim result.lengths() == repeated_byte(0, length)
+
   Streaks { by_plate: List.filled(length, u8(0)) }
 }
 
@@ -32,6 +42,7 @@ internal fn Streaks.at_least(self, passes: Passes) -> List<Int> {
   }
 
   claim every position, streak in @by_plate { streak < passes or result.has(position) }
+  claim every at in 1..result.size { result[at - 1] < result[at] }
 
   var positions = List<Int>()
   for position, streak in @by_plate {
