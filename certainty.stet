@@ -2,13 +2,17 @@
 part of track
 
 // The true place passes the test of certainty whenever its errors are within the limit.
-pub proof fn within_limit_is_certain(track: Track, start: Int, reading: Reading) {
-  require track.row.has_window(start), (reading.seen & ~top_bits(track.window())) == 0
-  require track.misread_count(start, reading) + reading.hidden_count(track.window())
-    <= track.correction_limit()
-  claim track.is_certain(start, reading)
+internal proof fn within_limit_is_certain(
+  track: Track,
+  place: Place,
+  reading: Reading,
+  marks: [Mark],
+) {
+  require reading.holds(marks, track.window()), track.is_within_limit(place, marks)
+  claim track.is_certain(track.row.start_of(place), reading)
 
-  hidden_are_counted(reading, track.window())
+  place_has_start(track.row, place)
+  bits_count_errors(track, track.row.start_of(place), reading, marks)
 }
 
 // A place that passes it has no rival.

@@ -7,6 +7,13 @@ pub type Direction = forward | backward
 // `position` is the plate that was read last. Plates are numbered from 0, going forward.
 pub data Place { position: Int, direction: Direction }
 
+// One plate further on.
+pub spec fn Place.next(self) -> Place {
+  require 0 <= @position < Int.max_value()
+
+  Place { ..self, position: @position + if @direction is :forward { 1 } else { -1 } }
+}
+
 // The first `length` plates from a register, to be read `window` at a time.
 pub spec data Layout { register: Register, length: Int, window: Int }
 

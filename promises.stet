@@ -49,16 +49,20 @@ pub spec fn Track.do_several_fit(self, marks: [Mark]) -> Bool {
   }
 }
 
-// Wherever the vehicle really is, if its misread and hidden marks are within the limit, the answer
-// is that very place.
+// Whether a full window, if it was read at this place, has no more misread and hidden marks between
+// them than the limit.
+pub spec fn Track.is_within_limit(self, place: Place, marks: [Mark]) -> Bool {
+  marks.size >= @window()
+    and @layout().has(place)
+    and @misread_at(place, marks) + @hidden_in(marks) <= @correction_limit()
+}
+
+// Wherever the vehicle really is, if its errors are within the limit, the answer is that very
+// place.
 pub spec fn Track.is_exact_within_limit(self, answer: Answer, marks: [Mark]) -> Bool {
   opaque
   every truth: Place {
-    if marks.size >= @window()
-        and @layout().has(truth)
-        and @misread_at(truth, marks) + @hidden_in(marks) <= @correction_limit() {
-      answer is :found(fix) and fix.place() == truth
-    }
+    if @is_within_limit(truth, marks) { answer is :found(fix) and fix.place() == truth }
   }
 }
 

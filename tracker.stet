@@ -1,10 +1,12 @@
 // Follows a vehicle mark by mark, and notes the plates that read wrong along the way.
+import cost
 import ./bits { has_mark }
 import ./layout { Place }
 import ./reading { Mark, Reading }
 import ./streaks { Passes, Streaks, next_streak }
 import ./track {
   Answer, Fits, Track, certain_is_outcome, misreads_are_wrong_marks, outcome_keeps_promises,
+  within_limit_is_certain,
 }
 
 // `marks_wanted` counts down to a full window, and `start` is where the last window was found.
@@ -22,6 +24,19 @@ pub type Tracker {
   claim @reading.holds(@marks, @track.window())
   claim @marks_wanted == max(@track.window() - @marks.size, 0)
   claim @streaks.lengths().size == @track.length() and @unjudged <= @track.window()
+  claim if @start is some(start) {
+    @track.row.has_window(start) and @unjudged == 0 and @marks_wanted == 0
+  }
+
+// Where the last mark put the vehicle, if it's known.
+pub spec fn Tracker.place(self) -> Place? {
+  if @start is some(start) { @track.row.place_after(start) } else { none }
+}
+
+// Whether the vehicle's place is known, and this mark leaves the next place along within the limit.
+pub spec fn Tracker.expects(self, mark: Mark) -> Bool {
+  @place() is some(last) and @track.is_within_limit(last.next(), @marks + [mark])
+}
 
 // On how many passes in a row each plate has read wrong, up to 255.
 pub spec fn Tracker.wrong_passes(self) -> [u8] { @streaks.lengths() }
@@ -71,6 +86,11 @@ pub fn Tracker.read(edit self, mark: Mark) -> Answer {
   claim @track.is_answer(result, @marks)
   claim @track.is_exact_within_limit(result, @marks) and @track.never_misleads(result, @marks)
   claim (result == :unknown(:several_fit)) == @track.do_several_fit(@marks)
+
+  // While the errors stay within the limit, a mark takes no search, however long the track is.
+  claim @place() == if result is :found(fix) { some(fix.place()) } else { none }
+  claim if (old self).expects(mark) { Track.search never called }
+  claim if (old self).expects(mark) { cost.steps() <= 4 }
   claim never allocates
 
   // Each mark is judged once, by the first fix that has it in its window.
@@ -95,6 +115,10 @@ pub fn Tracker.read(edit self, mark: Mark) -> Answer {
   if @marks_wanted > 0 { @marks_wanted -= 1 }
   if @marks_wanted > 0 { return :unknown(:too_few_marks) }
 
+  proof if (old self).expects(mark) and (old self).place() is some(last) {
+    within_limit_is_certain(@track, last.next(), @reading, @marks)
+  }
+
   fits: Fits = if @start is some(last) and @track.is_certain(last + 1, @reading) {
     proof certain_is_outcome(@track, last + 1, @reading)
     :only(last + 1)
@@ -103,8 +127,12 @@ pub fn Tracker.read(edit self, mark: Mark) -> Answer {
   }
 
   proof outcome_keeps_promises(@track, fits, @reading, @marks)
-  @start = if fits is :only(start) { start } else { none }
-  if @start is some(start) { @judge_plates(start) }
+  @start = none
+  if fits is :only(start) {
+    @judge_plates(start)
+    @start = start
+  }
+
   @track.answer(fits, @reading)
 }
 

@@ -108,23 +108,10 @@ internal proof fn outcome_keeps_promises(
 
   outcome_is_answer(track, fits, reading, marks)
   prove every truth: Place {
-    every rival: Place {
-      if track.fits(truth, marks)
-          and track.misread_at(truth, marks) + track.hidden_in(marks) <= track.correction_limit()
-          and track.fits(rival, marks) {
-        rival == truth
-      }
-    }
+    if track.is_within_limit(truth, marks) { answer is :found(fix) and fix.place() == truth }
   } by {
-    (own, other) = (track.row.start_of(truth), track.row.start_of(rival))
-    if track.fits(truth, marks) and track.fits(rival, marks) {
-      place_has_start(track.row, truth)
-      place_has_start(track.row, rival)
-      bits_count_errors(track, own, reading, marks)
-      bits_count_errors(track, other, reading, marks)
-      prove (reading.seen & ~top_bits(track.window())) == 0
-      within_limit_is_certain(track, own, reading)
-      certain_is_outcome(track, own, reading)
-    }
+    place_has_start(track.row, truth)
+    within_limit_is_certain(track, truth, reading, marks)
+    certain_is_outcome(track, track.row.start_of(truth), reading)
   }
 }
