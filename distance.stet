@@ -5,7 +5,7 @@ part proofs/distance
 import ./covering
 import ./layout { Place, length_is_ignored, less_stays_apart }
 import ./row { Row, gap_counts_differences, gap_is_at_most_a_window, place_has_start }
-import ./slots { are_placed, first_slot, is_bucket, slot, tally }
+import ./slots { are_placed, first_slot, is_bucket, slot, tally, tally_below }
 
 // `too_close` holds the most plates that could be kept, from the start of the row, without two
 // windows being too close. It's less than a window if even the first is too close to its reverse.
@@ -114,6 +114,7 @@ fn search_by_mask(row: Row, mask: u64, radius: Size) -> Findings {
 // `keys` has the bucket of each offset in the trip, or -1 where no window starts.
 type Buckets { starts: List<u32>, ends: List<u32>, keys: ProofOnly<List<Int>> }
   claim every bucket, end in @ends { end == first_slot(@keys, bucket + 1) }
+  claim first_slot(@keys, @ends.size) <= @starts.size
   claim are_placed(@starts, @keys, 0, @keys.size) and every key in @keys { key < @ends.size }
 
 // A counting sort. Windows that agree under the mask share a bucket, with a few that don't.
@@ -138,6 +139,7 @@ fn sort_by_mask(row: Row, mask: u64) -> Buckets {
     }
   }
 
+  proof every_window_has_a_slot(row, keys, ends.size)
   var total: u32 = 0
   for bucket in 0..ends.size {
     invariant total == first_slot(keys, bucket)
@@ -145,6 +147,7 @@ fn sort_by_mask(row: Row, mask: u64) -> Buckets {
       end == if k < bucket { first_slot(keys, k) } else { tally(keys, k, keys.size) }
     }
 
+    proof slots.first_slot_grows(keys, bucket + 1, ends.size)
     total += replace(edit ends[bucket], total)
   }
 
@@ -158,6 +161,8 @@ fn sort_by_mask(row: Row, mask: u64) -> Buckets {
 
     if not row.has_window(start) { continue }
     spec before = starts
+    proof slots.slot_is_with_its_key(keys, start)
+    proof slots.first_slot_grows(keys, keys[start] + 1, ends.size)
     edit end = ends[bucket_of(row.window_at(start) & mask, bucket_bits)]
     prove end == slot(keys, start)
     starts[end] = u32(start)
@@ -193,6 +198,7 @@ simd fn compare_buckets(row: Row, buckets: Buckets, radius: Size) -> Findings {
       }
     }
 
+    proof slots.first_slot_grows(buckets.keys, bucket + 1, buckets.ends.size)
     starts = buckets.starts[begin..end]
     begin = end
     proof slots.slots_are_a_bucket(buckets.starts, buckets.keys, bucket)

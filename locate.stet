@@ -16,6 +16,8 @@ pub fn Track.locate(self, marks: [Mark]) -> Answer {
   claim @is_answer(result, marks)
   claim @is_exact_within_limit(result, marks) and @never_misleads(result, marks)
   claim (result == :unknown(:several_fit)) == @do_several_fit(marks)
+  claim never panics
+  claim terminates
 
   if marks.size < @window() { return :unknown(:too_few_marks) }
 

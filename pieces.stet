@@ -23,6 +23,7 @@ internal type Index {
 }
   claim are_bounds(@bounds, keys_of(@row, @key_bits)) and @bounds.size == (1 << @key_bits) + 1
   claim are_placed(@offsets, keys_of(@row, @key_bits), 0, @row.trip_size())
+  claim @offsets.size == @row.trip_size()
 
 inline fn key_at(row: Row, offset: Int, key_bits: KeyBits) -> Int {
   require 0 <= offset < row.trip_size()
@@ -65,6 +66,7 @@ internal fn Index.new(row: Row, limit: Size) -> Index {
       bound == if k < key { first_slot(keys, k + 1) } else { tally(keys, k, keys.size) }
     }
 
+    proof slots.slots_are_items(keys, key + 1)
     bounds[key] += bounds[key - 1]
   }
 
@@ -78,6 +80,8 @@ internal fn Index.new(row: Row, limit: Size) -> Index {
     invariant are_placed(offsets, keys, offset, keys.size)
 
     spec before = offsets
+    proof slots.slot_is_with_its_key(keys, offset)
+    proof slots.slots_are_items(keys, keys[offset] + 1)
     edit bound = bounds[key_at(row, offset, key_bits)]
     bound -= 1
     prove bound == slot(keys, offset)
@@ -106,6 +110,7 @@ internal inline fn cut(edit rest: u64, pieces_left: Int) -> u64 {
   for taken in 0..whole.count_ones() / pieces_left {
     invariant is_head(rest, whole) and rest.count_ones() == whole.count_ones() - taken
 
+    prove rest != 0
     proof dropping_a_mark(rest, whole)
     rest &= rest - 1
   }
@@ -126,6 +131,7 @@ internal inline fn Index.probe(self, reading: Reading, piece: u64) -> Probe {
   proved require reading.is_tidy(@row.window) and is_run(piece, reading.seen)
   claim result.first >= 0 and 1 <= result.span <= @key_bits
   claim result.first + result.span <= @row.window
+  claim result.known < 1 << result.span and result.gaps < 1 << result.span
 
   // If the piece has no misread mark, the plates are what's known with some of the gaps filled.
   claim every plates: u64 {
@@ -135,6 +141,7 @@ internal inline fn Index.probe(self, reading: Reading, piece: u64) -> Probe {
   }
 
   first = piece.leading_zeros()
+  prove first + piece.trailing_zeros() < 64
   span = min(64 - piece.trailing_zeros() - first, @key_bits)
   known = (reading.longs <<% first) >> (64 - span)
   gaps = (~reading.seen <<% first) >> (64 - span)
@@ -153,6 +160,7 @@ internal inline fn Index.probe(self, reading: Reading, piece: u64) -> Probe {
 // The offsets at which the next `span` marks are `marks`.
 internal inline fn Index.offsets_of(self, marks: Int, span: Int) -> [u32] {
   require 1 <= span <= @key_bits
+  proved require 0 <= marks < 1 << span
   claim every offset in 0..@row.trip_size() {
     if @row.bits_at(offset) >> (64 - span) == marks {
       any found in result { found == offset }
@@ -160,9 +168,12 @@ internal inline fn Index.offsets_of(self, marks: Int, span: Int) -> [u32] {
   }
 
   spare = @key_bits - span
+  proof piece_has_keys(marks, span, @key_bits)
   (low, high) = (marks << spare, (marks + 1) << spare)
-  found = @offsets[@bounds[low]..@bounds[high]]
   spec keys = keys_of(@row, @key_bits)
+  proof slots.first_slot_grows(keys, low, high)
+  proof slots.slots_are_items(keys, high)
+  found = @offsets[@bounds[low]..@bounds[high]]
   prove every offset in 0..@row.trip_size() {
     if @row.bits_at(offset) >> (64 - span) == marks {
       @bounds[low] <= slot(keys, offset) < @bounds[high]

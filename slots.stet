@@ -4,7 +4,7 @@
 // How many of the first `count` items have this key.
 internal spec fn tally(keys: [Int], key: Int, count: Int) -> Int {
   decreases count
-  claim result >= 0
+  claim 0 <= result <= max(count, 0)
 
   if count <= 0 { return 0 }
   tally(keys, key, count - 1) + Int(count <= keys.size and keys[count - 1] == key)
@@ -43,6 +43,30 @@ proof fn tally_grows(keys: [Int], key: Int, fewer: Int, more: Int) {
 internal proof fn first_slot_grows(keys: [Int], low: Int, high: Int) {
   require low <= high
   claim first_slot(keys, low) <= first_slot(keys, high)
+}
+
+// How many of the first `count` items have a key below `end`, and aren't left out.
+internal spec fn tally_below(keys: [Int], end: Int, count: Int) -> Int {
+  decreases count
+  claim 0 <= result <= max(count, 0)
+
+  if count <= 0 { return 0 }
+  tally_below(keys, end, count - 1) + Int(count <= keys.size and 0 <= keys[count - 1] < end)
+}
+
+proof fn one_more_key(keys: [Int], key: Int, count: Int) {
+  claim tally_below(keys, key + 1, count)
+    == if key < 0 { 0 } else { tally_below(keys, key, count) + tally(keys, key, count) }
+}
+
+// There are no more slots than items, so no count overflows.
+internal proof fn slots_are_items(keys: [Int], end: Int) {
+  require end >= 0
+  decreases end
+  claim first_slot(keys, end) == tally_below(keys, end, keys.size)
+
+  one_more_key(keys, end - 1, keys.size)
+  if end > 0 { slots_are_items(keys, end - 1) }
 }
 
 internal proof fn slot_is_with_its_key(keys: [Int], item: Int) {

@@ -89,6 +89,9 @@ pub fn Track.lay_out(plan: Plan) -> Track fails Refusal {
       == result.register
   }
 
+  claim never panics
+  claim terminates
+
   if plan.length < plan.window { fail :shorter_than_window }
   length = Length.of(plan.length) else fail :over_max_length
 

@@ -92,6 +92,8 @@ pub fn Tracker.read(edit self, mark: Mark) -> Answer {
   claim if (old self).expects(mark) { Track.search never called }
   claim if (old self).expects(mark) { cost.steps() <= 4 }
   claim never allocates
+  claim never panics
+  claim terminates
 
   // Each mark is judged once, by the first fix that has it in its window.
   spec waiting = min((old self).unjudged_marks() + 1, (old @track).window())

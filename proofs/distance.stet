@@ -174,3 +174,15 @@ proof fn clear_length_is_right(row: Row, radius: Int, found: Findings) {
     clear_is_apart(row, found.clear_length + 1, radius)
   }
 }
+
+proof fn every_window_has_a_slot(row: Row, keys: [Int], buckets: Size) {
+  require are_keys_of(keys, row), every key in keys { key < buckets }
+  claim first_slot(keys, buckets) == row.window_count()
+
+  per_leg = row.length - row.window + 1
+  slots.slots_are_items(keys, buckets)
+  prove every count in 0..keys.size + 1 {
+    tally_below(keys, buckets, count)
+      == min(count, per_leg) + min(max(count - row.length, 0), per_leg)
+  }
+}

@@ -71,3 +71,8 @@ proof fn part_is_bitwise(probe: Probe, a: u64, b: u64) {
   claim probe.part_of(a & b) == (probe.part_of(a) & probe.part_of(b))
   claim probe.part_of(a | b) == (probe.part_of(a) | probe.part_of(b))
 }
+
+proof fn piece_has_keys(marks: Int, span: Int, key_bits: KeyBits) {
+  require 1 <= span <= key_bits, 0 <= marks < 1 << span
+  claim 0 <= marks << (key_bits - span) <= (marks + 1) << (key_bits - span) <= 1 << key_bits
+}
