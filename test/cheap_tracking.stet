@@ -1,5 +1,6 @@
-// Checks that following a vehicle costs far less than searching for it. Both are timed on the same
-// machine, in turn, and the best of many short runs counts, so other work can't decide the outcome.
+// Checks that following a vehicle costs far less than searching for it, and that a search costs far
+// less than a look at every place. They're timed on the same machine, in turn, and the best of many
+// short runs counts, so other work can't decide the outcome.
 import railmarks { Direction, Mark, Plan, Track, Tracker }
 
 const length = 225_105
@@ -9,7 +10,10 @@ const rounds = 40
 // A mark takes about a thirtieth as long as a search, and over half as long if it searches too.
 const least_ratio = 6
 
-data TooSlow { tracking: Duration, searching: Duration }
+// A scan takes about as long as 600 searches.
+const least_searches_per_scan = 50
+
+data TooSlow { tracking: Duration, searching: Duration, scanning: Duration }
 data Lost {}
 
 // Every window has as many faults as the track allows, some misread and some hidden.
@@ -42,17 +46,39 @@ fn time_searching(track: Track, marks: [Mark]) -> Duration {
   elapsed
 }
 
+// The time to find one window by a look at every place, in one direction and with no errors.
+fn time_scanning(track: Track, first: Int) -> Duration {
+  var wanted: u64 = 0, bits: u64 = 0, found = 0
+  for k in 0..64 {
+    wanted = wanted * 2 + u64(Int(track.plate(first + k) is :long))
+  }
+
+  start = Clock.monotonic()
+  for position in 0..length {
+    bits = (bits <<% 1) | u64(Int(track.plate(position) is :long))
+    found += Int(bits == wanted)
+  }
+
+  if found != 1 { fail Lost {} }
+  Clock.monotonic() - start
+}
+
 fn main() {
   track = Track.lay_out(Plan { length, protection: 4 })
   for direction in Direction.all {
-    var tracking = 1h, searching = 1h
+    var tracking = 1h, searching = 1h, scanning = 1h
     for round in 0..rounds {
       marks = marks_at_the_limit(track, round * stretch, direction)
       tracking = min(tracking, time_tracking(track, marks))
       searching = min(searching, time_searching(track, marks))
+      scanning = min(scanning, time_scanning(track, round * stretch))
     }
 
     Console.print("{stretch} marks {direction}: tracked in {tracking}, searched in {searching}")
-    if tracking * least_ratio > searching { fail TooSlow { tracking, searching } }
+    Console.print("{length} plates: scanned in {scanning}")
+    if tracking * least_ratio > searching
+        or searching * least_searches_per_scan > scanning * stretch {
+      fail TooSlow { tracking, searching, scanning }
+    }
   }
 }
