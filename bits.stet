@@ -35,16 +35,10 @@ internal proof fn disjoint_counts(a: u64, b: u64) {
   claim (a | b).count_ones() == a.count_ones() + b.count_ones()
 }
 
-internal proof fn shifted_mark(bits: u64, shift: Int, k: Int) {
-  require 0 <= shift < 64, k >= 0
-  claim has_mark(bits <<% shift, k) == has_mark(bits, shift + k)
-}
-
 internal proof fn same_marks_are_equal(a: u64, b: u64, count: Int) {
   require 1 <= count <= 64, every k in 0..count { has_mark(a, k) == has_mark(b, k) }
   claim a >> (64 - count) == b >> (64 - count)
 
   first = (a ^ b).leading_zeros()
-  prove first == 64 or has_mark(a, first) != has_mark(b, first)
   prove first >= count
 }

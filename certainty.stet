@@ -38,7 +38,6 @@ internal proof fn certain_is_outcome(track: Track, start: Int, reading: Reading)
   require reading.is_tidy(track.window()), track.is_certain(start, reading)
   claim track.is_outcome(:only(start), reading)
 
-  prove (reading.seen & ~top_bits(track.window())) == 0
   prove every rival: Int {
     if track.is_fit(rival, reading) { rival == start }
   } by {

@@ -8,7 +8,7 @@
 // and the mask of the marks that aren't orthogonal to that vector leaves out every difference.
 part proofs/covering
 
-import ./bits { bits_count_marks, has_mark }
+import ./bits { has_mark }
 import ./row { Window }
 
 // A group takes 2^rank - 1 masks, which beyond this rank never costs less than more groups do.
@@ -36,8 +36,6 @@ internal fn cheapest_masks(window: Window, radius: Size, window_count: Int) -> L
   // Everything agrees under the empty mask, so it covers any radius, by comparing all pairs.
   var best: List<u64> = [0]
   for groups in (radius + 1).ceil_div(max_rank)..=min(radius + 1, window) {
-    invariant covers(best, radius)
-
     masks = covering_masks(window, radius, groups)
     if search_cost(masks, window_count) < search_cost(best, window_count) { best = masks }
   }
@@ -52,6 +50,7 @@ fn covering_masks(window: Window, radius: Size, groups: Int) -> List<u64> {
 
   var masks = List<u64>()
   for group in 0..groups {
+    // A difference that no mask leaves out yet has used up the rank of each group so far.
     invariant every difference: u64 {
       leaves_out(masks, difference)
         or count_in_groups(difference, groups, group, 64) >= ranks_before(radius, groups, group)
@@ -60,19 +59,10 @@ fn covering_masks(window: Window, radius: Size, groups: Int) -> List<u64> {
     rank = (radius + groups - group) / groups
     proof rank_is_a_share(radius, groups, group)
     masks.extend(group_masks(window, groups, group, rank))
-    prove every difference: u64 {
-      count_in_groups(difference, groups, group + 1, 64)
-        == count_in_groups(difference, groups, group, 64)
-          + count_in_group(difference, groups, group, 64)
-    } by {
-      one_more_group(difference, groups, group, 64)
-    }
   }
 
   prove every difference: u64 {
     count_in_groups(difference, groups, groups, 64) == difference.count_ones()
-  } by {
-    groups_have_every_mark(difference, groups)
   }
 
   masks
@@ -92,7 +82,7 @@ fn group_masks(window: Window, groups: Int, group: Int, rank: Int) -> List<u64> 
 
     var mask: u64 = 0
     for mark in group..window by groups {
-      invariant mark % groups == group
+      // The mask only gets marks of this group that aren't orthogonal to the vector.
       invariant is_mask_of(mask, groups, group, label_count, vector)
 
       proof adding_a_mark(mask, groups, group, label_count, vector, mark)

@@ -3,9 +3,9 @@
 part proofs/distance
 
 import ./covering
-import ./layout { Place, length_is_ignored, less_stays_apart }
+import ./layout { Place }
 import ./row { Row, gap_counts_differences, gap_is_at_most_a_window, place_has_start }
-import ./slots { are_placed, first_slot, is_bucket, slot, tally, tally_below }
+import ./slots { are_placed, first_slot, is_bucket, tally, tally_below }
 
 // `too_close` holds the most plates that could be kept, from the start of the row, without two
 // windows being too close. It's less than a window if even the first is too close to its reverse.
@@ -23,21 +23,18 @@ internal fn measure(row: Row, radius: Size) -> Measurement {
   first = search(row, radius)
   proof least_is_right(row, radius, first)
   proof clear_length_is_right(row, radius, first)
-  proof less_stays_apart(plates, plates, radius, first.least)
   if first.least <= radius { return :too_close(first.clear_length) }
 
   // Each search costs more than the last, and often meets the closest pair by luck. So widen it a
   // little at a time, until nothing can be closer than the closest that has been seen.
   var least = first.least, searched = radius
   while searched < least - 1 {
-    invariant searched >= radius and least > radius and plates.keeps_apart(radius)
     invariant plates.keeps_apart(min(least - 1, searched)) and not plates.keeps_apart(least)
     decreases least - searched
 
     searched = min(searched + 2, least - 1)
     wider = search(row, searched)
     proof least_is_right(row, searched, wider)
-    proof less_stays_apart(plates, plates, radius, wider.least)
     least = min(least, wider.least)
   }
 
@@ -157,6 +154,7 @@ fn sort_by_mask(row: Row, mask: u64) -> Buckets {
       end == first_slot(keys, bucket) + tally(keys, bucket, start)
     }
 
+    // The windows before this one are already in their slots.
     invariant are_placed(starts, keys, 0, start)
 
     if not row.has_window(start) { continue }
@@ -164,7 +162,6 @@ fn sort_by_mask(row: Row, mask: u64) -> Buckets {
     proof slots.slot_is_with_its_key(keys, start)
     proof slots.first_slot_grows(keys, keys[start] + 1, ends.size)
     edit end = ends[bucket_of(row.window_at(start) & mask, bucket_bits)]
-    prove end == slot(keys, start)
     starts[end] = u32(start)
     end += 1
     proof slots.placing_keeps_others(before, keys, 0, start, u32(start))
@@ -256,7 +253,6 @@ inline fn Findings.compare_all(edit self, row: Row, starts: [u32], windows: [u64
 
       if (windows[earlier] ^ windows[later]).count_ones() > radius { continue }
       needed = plates_for_both(row, starts[earlier], starts[later])
-      prove is_real_end(row, radius, needed - 1)
       @clear_length = min(@clear_length, needed - 1)
     }
   }

@@ -1,5 +1,5 @@
-// What the claims mean by a place and by a distance, in terms of plates. None of it is built, and
-// it knows nothing of how plates are packed, sorted or indexed.
+// What the claims mean by a place and by a distance, in terms of plates. The spec functions aren't
+// built, and know nothing of how plates are packed, sorted or indexed.
 import ./register { Register }
 
 pub type Direction = forward | backward
@@ -65,14 +65,4 @@ pub spec fn Layout.is_clear_up_to(self, length: Int, radius: Int) -> Bool {
 internal proof fn less_stays_apart(more: Layout, less: Layout, radius: Int, smaller: Int) {
   require less == more.with_length(less.length), less.length <= more.length
   claim if more.keeps_apart(radius) and smaller <= radius { less.keeps_apart(smaller) }
-
-  prove every a: Place {
-    every b: Place { less.differences(a, b) == more.differences(a, b) }
-  } by {
-    length_is_ignored(more, less.length, a, b)
-  }
-}
-
-internal proof fn length_is_ignored(layout: Layout, length: Int, a: Place, b: Place) {
-  claim layout.with_length(length).differences(a, b) == layout.differences(a, b)
 }

@@ -74,7 +74,6 @@ internal simd fn Track.search(self, reading: Reading) -> Fits {
   for pieces_left in reverse 1..@correction_limit() + 2 {
     // A window that fits and hasn't been found is misread in each piece so far.
     invariant @is_real(fits, reading) and is_head(rest, reading.seen)
-    invariant rest.count_ones() >= pieces_left - 1
     invariant every start: Int {
       if @is_fit(start, reading) and not fits.has(start) {
         (reading.misreads(@row.window_at(start)) & rest).count_ones() < pieces_left - 1
@@ -125,7 +124,12 @@ inline fn Track.try_piece(self, reading: Reading, piece: u64, edit fits: Fits) -
     }
 
     if filling == 0 { return false }
-    proof next_filling(filling, probe.gaps)
+
+    // Counting down within the gaps skips no filling.
+    prove every marks: u64 {
+      if (marks & probe.gaps) < filling { (marks & probe.gaps) <= ((filling - 1) & probe.gaps) }
+    }
+
     filling = (filling - 1) & probe.gaps
   }
 }
@@ -147,13 +151,8 @@ inline fn Track.try_offsets(
     }
   }
 
-  for at, offset in offsets {
+  for offset in offsets {
     invariant @is_real(fits, reading)
-    invariant every start: Int {
-      if @is_fit(start, reading) and not fits.has(start) {
-        not (old fits).has(start) and every k in 0..at { offsets[k] - first != start }
-      }
-    }
 
     start = Int(offset) - first
     if not @is_fit(start, reading) { continue }

@@ -66,7 +66,6 @@ internal fn Index.new(row: Row, limit: Size) -> Index {
       bound == if k < key { first_slot(keys, k + 1) } else { tally(keys, k, keys.size) }
     }
 
-    proof slots.slots_are_items(keys, key + 1)
     bounds[key] += bounds[key - 1]
   }
 
@@ -77,6 +76,7 @@ internal fn Index.new(row: Row, limit: Size) -> Index {
       bound == first_slot(keys, key) + tally(keys, key, offset)
     }
 
+    // The offsets after this one are already in their slots.
     invariant are_placed(offsets, keys, offset, keys.size)
 
     spec before = offsets
@@ -110,8 +110,6 @@ internal inline fn cut(edit rest: u64, pieces_left: Int) -> u64 {
   for taken in 0..whole.count_ones() / pieces_left {
     invariant is_head(rest, whole) and rest.count_ones() == whole.count_ones() - taken
 
-    prove rest != 0
-    proof dropping_a_mark(rest, whole)
     rest &= rest - 1
   }
 
@@ -141,7 +139,6 @@ internal inline fn Index.probe(self, reading: Reading, piece: u64) -> Probe {
   }
 
   first = piece.leading_zeros()
-  prove first + piece.trailing_zeros() < 64
   span = min(64 - piece.trailing_zeros() - first, @key_bits)
   known = (reading.longs <<% first) >> (64 - span)
   gaps = (~reading.seen <<% first) >> (64 - span)
@@ -168,7 +165,6 @@ internal inline fn Index.offsets_of(self, marks: Int, span: Int) -> [u32] {
   }
 
   spare = @key_bits - span
-  proof piece_has_keys(marks, span, @key_bits)
   (low, high) = (marks << spare, (marks + 1) << spare)
   spec keys = keys_of(@row, @key_bits)
   proof slots.first_slot_grows(keys, low, high)
@@ -181,7 +177,6 @@ internal inline fn Index.offsets_of(self, marks: Int, span: Int) -> [u32] {
     }
   } by {
     key_extends_piece(@row.bits_at(offset), span, @key_bits)
-    slots.slot_is_with_its_key(keys, offset)
     slots.first_slot_grows(keys, low, keys[offset])
     slots.first_slot_grows(keys, keys[offset] + 1, high)
   }

@@ -83,7 +83,4 @@ pub spec fn Track.never_misleads(self, answer: Answer, marks: [Mark]) -> Bool {
 pub proof fn answer_is_unique(track: Track, marks: [Mark], one: Answer, other: Answer) {
   require track.is_answer(one, marks), track.is_answer(other, marks)
   claim one == other
-
-  if one is :found(fix) { prove track.fits(fix.place(), marks) }
-  if other is :found(fix) { prove track.fits(fix.place(), marks) }
 }

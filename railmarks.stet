@@ -11,10 +11,6 @@ import ./streaks
 import ./track
 import ./tracker
 
-pub type Place = layout.Place
-
-pub type Layout = layout.Layout
-
 pub type Plan = track.Plan
 pub type Register = register.Register
 pub type Window = row.Window
@@ -27,5 +23,9 @@ pub type Direction = layout.Direction
 pub type Doubt = track.Doubt
 pub type Tracker = tracker.Tracker
 pub type Passes = streaks.Passes
+
+// These are for reading the claims, and for writing your own.
+pub type Place = layout.Place
+pub type Layout = layout.Layout
 
 pub const max_length = row.max_length

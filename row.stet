@@ -55,7 +55,6 @@ internal fn Row.generate(register: Register, length: Length, window: Window) -> 
     invariant holds_trip(words, register, length, outward)
 
     state = register.step(state)
-    prove ((state & 1) == 1) == register.is_long(outward)
     put_plate(edit words, outward, state)
     put_plate(edit words, 2 * length - 1 - outward, state)
   }
@@ -138,14 +137,7 @@ internal proof fn bits_are_plates(row: Row, offset: Int, k: Int) {
   require 0 <= offset, 0 <= k < 64, offset + k < row.trip_size()
   claim has_mark(row.bits_at(offset), k) == row.register.is_long(row.place_at(offset + k).position)
 
-  loaded_mark(row.words[offset / 64], row.words[offset / 64 + 1], offset % 64, k)
   prove has_mark(row.bits_at(offset), k) == is_set(row.words, offset + k)
-}
-
-proof fn loaded_mark(first: u64, second: u64, shift: Int, k: Int) {
-  require 0 <= shift < 64, 0 <= k < 64
-  claim has_mark((first <<% shift) | (second >> 1 >> (63 - shift)), k)
-    == if shift + k < 64 { has_mark(first, shift + k) } else { has_mark(second, shift + k - 64) }
 }
 
 // Every start is one place's, and every place has a start.

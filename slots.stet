@@ -35,11 +35,6 @@ internal spec fn are_placed(sorted: [u32], keys: [Int], from: Int, to: Int) -> B
   }
 }
 
-proof fn tally_grows(keys: [Int], key: Int, fewer: Int, more: Int) {
-  require fewer <= more
-  claim tally(keys, key, fewer) <= tally(keys, key, more)
-}
-
 internal proof fn first_slot_grows(keys: [Int], low: Int, high: Int) {
   require low <= high
   claim first_slot(keys, low) <= first_slot(keys, high)
@@ -72,21 +67,6 @@ internal proof fn slots_are_items(keys: [Int], end: Int) {
 internal proof fn slot_is_with_its_key(keys: [Int], item: Int) {
   require 0 <= item < keys.size, keys[item] >= 0
   claim first_slot(keys, keys[item]) <= slot(keys, item) < first_slot(keys, keys[item] + 1)
-
-  tally_grows(keys, keys[item], item + 1, keys.size)
-}
-
-proof fn slots_differ(keys: [Int], a: Int, b: Int) {
-  require 0 <= a < b < keys.size, keys[a] >= 0, keys[b] >= 0
-  claim slot(keys, a) != slot(keys, b)
-
-  slot_is_with_its_key(keys, a)
-  slot_is_with_its_key(keys, b)
-  if keys[a] == keys[b] {
-    tally_grows(keys, keys[a], a + 1, b)
-  } else {
-    first_slot_grows(keys, min(keys[a], keys[b]) + 1, max(keys[a], keys[b]))
-  }
 }
 
 // Putting an item in its slot disturbs no other.
@@ -96,12 +76,6 @@ internal proof fn placing_keeps_others(sorted: [u32], keys: [Int], from: Int, to
 
   spec after = sorted.with_item_at(slot(keys, item), item)
   claim are_placed(after, keys, min(from, item), max(to, item + 1))
-
-  prove every other in 0..keys.size {
-    if other != item and keys[other] >= 0 { slot(keys, other) != slot(keys, item) }
-  } by {
-    slots_differ(keys, min(other, item), max(other, item))
-  }
 }
 
 // Every slot among a key's has an item with that key.
@@ -112,8 +86,6 @@ internal proof fn slot_is_taken(keys: [Int], key: Int, at: Int, count: Int) {
 
   if at - first_slot(keys, key) < tally(keys, key, count - 1) {
     slot_is_taken(keys, key, at, count - 1)
-  } else {
-    prove keys[count - 1] == key and slot(keys, count - 1) == at
   }
 }
 
@@ -140,13 +112,5 @@ internal proof fn slots_are_a_bucket(sorted: [u32], keys: [Int], key: Int) {
     item < keys.size and keys[item] == key and tally(keys, key, item) == at
   } by {
     slot_is_taken(keys, key, first_slot(keys, key) + at, keys.size)
-  }
-
-  prove every item in 0..keys.size {
-    if keys[item] == key {
-      tally(keys, key, item) < items.size and items[tally(keys, key, item)] == item
-    }
-  } by {
-    slot_is_with_its_key(keys, item)
   }
 }

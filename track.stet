@@ -1,9 +1,7 @@
 // Lays out a track, or refuses to.
 part certainty, locate, promises, proofs/answers, proofs/plans, proofs/search
 
-import ./bits {
-  bits_count_marks, disjoint_counts, has_mark, is_within, same_marks_are_equal, shifted_mark,
-}
+import ./bits { bits_count_marks, disjoint_counts, has_mark, is_within, same_marks_are_equal }
 import ./distance
 import ./layout { Direction, Layout, Place, less_stays_apart }
 import ./pieces { Index, Probe, cutting_a_piece, is_head, is_run }
@@ -106,7 +104,6 @@ pub fn Track.lay_out(plan: Plan) -> Track fails Refusal {
   registers = plan.registers()
   var longest = 0
   for tried, register in registers {
-    invariant longest < length and (longest < plan.window or plan.allows(longest))
     invariant every k in 0..tried { not plan.is_met_by(registers[k], longest + 1) }
     invariant every k in 0..tried { not plan.is_met_by(registers[k], length) }
 
@@ -126,13 +123,11 @@ pub fn Track.lay_out(plan: Plan) -> Track fails Refusal {
       }
     }
 
-    prove plan.is_met_by(register, clear_length) and not plan.is_met_by(register, clear_length + 1)
     proof shorter_is_met(plan, clear_length + 1, length)
     proof shorter_is_met(plan, min(longest, clear_length) + 1, max(longest, clear_length) + 1)
     longest = max(longest, clear_length)
   }
 
-  proof shorter_is_met(plan, longest + 1, plan.window)
   fail if longest < plan.window { Refusal.too_much_protection } else { Refusal.too_long(longest) }
 }
 

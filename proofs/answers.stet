@@ -32,12 +32,9 @@ proof fn bits_count_hidden(track: Track, reading: Reading, marks: [Mark]) {
   claim reading.hidden_count(track.window()) == track.hidden_in(marks)
 
   hidden = top_bits(track.window()) & ~reading.seen
-  prove (reading.seen & ~top_bits(track.window())) == 0
   hidden_are_counted(reading, track.window())
   top_bits_keep(~reading.seen, track.window(), 0)
-  prove every k in 0..track.window() { has_mark(hidden, k) != has_mark(reading.seen, k) } by {
-    top_bits_keep(~reading.seen, track.window(), k)
-  }
+  prove every k in 0..track.window() { has_mark(hidden, k) != has_mark(reading.seen, k) }
 
   bits_count_marks(hidden, track.window(), k => track.is_hidden(marks, k))
 }
@@ -75,7 +72,6 @@ proof fn outcome_is_answer(track: Track, fits: Fits, reading: Reading, marks: [M
     }
   } by {
     bits_count_errors(track, start, reading, marks)
-    start_has_place(track.row, start)
   }
 
   prove every place: Place {
@@ -110,7 +106,6 @@ internal proof fn outcome_keeps_promises(
   prove every truth: Place {
     if track.is_within_limit(truth, marks) { answer is :found(fix) and fix.place() == truth }
   } by {
-    place_has_start(track.row, truth)
     within_limit_is_certain(track, truth, reading, marks)
     certain_is_outcome(track, track.row.start_of(truth), reading)
   }

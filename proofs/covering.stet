@@ -29,24 +29,6 @@ spec fn count_in_groups(difference: u64, groups: Int, end: Int, marks: Int) -> I
     + Int(has_mark(difference, marks - 1) and (marks - 1) % groups < end)
 }
 
-proof fn one_more_group(difference: u64, groups: Int, group: Int, marks: Int) {
-  require groups >= 1
-  claim count_in_groups(difference, groups, group + 1, marks)
-    == count_in_groups(difference, groups, group, marks)
-      + count_in_group(difference, groups, group, marks)
-}
-
-proof fn groups_have_every_mark(difference: u64, groups: Int) {
-  require groups >= 1
-  claim count_in_groups(difference, groups, groups, 64) == difference.count_ones()
-
-  bits_count_marks(difference, 64, mark => has_mark(difference, mark))
-  prove every marks in 0..65 {
-    count_in_groups(difference, groups, groups, marks)
-      == range_list(0, marks).count(mark => has_mark(difference, mark))
-  }
-}
-
 // The ranks share out radius + 1, and the first groups get what's left over.
 spec fn ranks_before(radius: Int, groups: Int, group: Int) -> Int {
   require groups >= 1
@@ -88,12 +70,6 @@ proof fn adding_a_mark(
 
   spec bit = u64(product(mark, groups, label_count, vector)) << (63 - mark)
   claim is_mask_of(mask | bit, groups, group, label_count, vector)
-
-  prove every other in 0..64 {
-    has_mark(mask | bit, other)
-      == (has_mark(mask, other)
-        or other == mark and product(mark, groups, label_count, vector) == 1)
-  }
 }
 
 // A vector's products with the group's differing marks, as the bits of one number.
@@ -136,7 +112,6 @@ proof fn some_vector_is_orthogonal(
           != syndrome(difference, groups, group, labels, b, 64)
       }
     } by {
-      prove 1 <= a ^ b <= labels
       shared_syndrome(masks[(a ^ b) - 1], difference, groups, group, labels, a, b)
     }
 

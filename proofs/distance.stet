@@ -57,7 +57,6 @@ proof fn close_pair_agrees(row: Row, masks: [u64], radius: Int, a: Int, b: Int) 
   claim any mask in masks { agree(row, mask, a, b) }
 
   (one, other) = (row.window_at(a), row.window_at(b))
-  prove covering.leaves_out(masks, one ^ other)
   prove every mask in masks {
     if (mask & (one ^ other)) == 0 { (one & mask) == (other & mask) }
   }
@@ -135,7 +134,6 @@ proof fn pair_has_places(row: Row, length: Int, a: Int, b: Int) {
   claim part.differences(row.place_after(a), row.place_after(b)) == row.gap(a, b)
 
   gap_counts_differences(row, a, b)
-  length_is_ignored(row.layout(), length, row.place_after(a), row.place_after(b))
 }
 
 // What a search can have found, once it has compared every pair within the radius.
@@ -154,10 +152,8 @@ proof fn least_is_right(row: Row, radius: Int, found: Findings) {
   // Even the shortest track has this pair: its first window in each direction.
   gap_is_at_most_a_window(row, 0, row.length)
   prove is_pair(row, 0, row.length)
-  prove is_clear(row, row.length, min(found.least - 1, radius))
   prove not is_clear(row, row.length, found.least)
   clear_is_apart(row, row.length, min(found.least - 1, radius))
-  clear_is_apart(row, row.length, found.least)
 }
 
 proof fn clear_length_is_right(row: Row, radius: Int, found: Findings) {
@@ -166,13 +162,7 @@ proof fn clear_length_is_right(row: Row, radius: Int, found: Findings) {
   claim row.layout().with_length(found.clear_length).keeps_apart(radius)
   claim found.clear_length == row.length or row.layout().is_clear_up_to(found.clear_length, radius)
 
-  prove is_clear(row, found.clear_length, radius)
-
   clear_is_apart(row, found.clear_length, radius)
-  if found.clear_length < row.length {
-    prove not is_clear(row, found.clear_length + 1, radius)
-    clear_is_apart(row, found.clear_length + 1, radius)
-  }
 }
 
 proof fn every_window_has_a_slot(row: Row, keys: [Int], buckets: Size) {

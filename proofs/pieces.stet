@@ -8,12 +8,6 @@ proof fn key_extends_piece(bits: u64, span: Int, key_bits: KeyBits) {
   claim marks << (key_bits - span) <= bits >> (64 - key_bits) < (marks + 1) << (key_bits - span)
 }
 
-proof fn dropping_a_mark(rest: u64, whole: u64) {
-  require rest != 0, is_head(rest, whole)
-  claim is_head(rest & (rest - 1), whole)
-  claim (rest & (rest - 1)).count_ones() == rest.count_ones() - 1
-}
-
 // A piece that's cut from a head is a run, and each misread mark that it has is one fewer to come.
 internal proof fn cutting_a_piece(seen: u64, before: u64, after: u64) {
   require is_head(before, seen), is_head(after, before), before != after
@@ -32,9 +26,7 @@ proof fn piece_takes_its_misreads(misreads: u64, before: u64, after: u64) {
     <= (misreads & before).count_ones()
 
   (later, here) = (misreads & after, misreads & (before ^ after))
-  prove (later | here) == (misreads & before)
   prove here == 0 or here.count_ones() >= 1
-  bits.disjoint_counts(later, here)
 }
 
 proof fn filling_the_gaps(reading: Reading, piece: u64, probe: Probe, plates: u64) {
@@ -49,9 +41,6 @@ proof fn filling_the_gaps(reading: Reading, piece: u64, probe: Probe, plates: u6
     has_mark(plates <<% probe.first, k) == has_mark(filled <<% probe.first, k)
   } by {
     run_has_all_that_is_seen(piece, reading.seen, probe.first + k)
-    prove has_mark(plates, probe.first + k) == has_mark(filled, probe.first + k)
-    bits.shifted_mark(plates, probe.first, k)
-    bits.shifted_mark(filled, probe.first, k)
   }
 
   bits.same_marks_are_equal(plates <<% probe.first, filled <<% probe.first, probe.span)
@@ -63,16 +52,10 @@ proof fn run_has_all_that_is_seen(piece: u64, seen: u64, k: Int) {
   require is_run(piece, seen), piece.leading_zeros() <= k < 64 - piece.trailing_zeros()
   claim has_mark(piece, k) == has_mark(seen, k)
 
-  prove has_mark(u64.max_value() >> piece.leading_zeros(), k)
   prove has_mark(piece | ~(piece -% 1), k)
 }
 
 proof fn part_is_bitwise(probe: Probe, a: u64, b: u64) {
   claim probe.part_of(a & b) == (probe.part_of(a) & probe.part_of(b))
   claim probe.part_of(a | b) == (probe.part_of(a) | probe.part_of(b))
-}
-
-proof fn piece_has_keys(marks: Int, span: Int, key_bits: KeyBits) {
-  require 1 <= span <= key_bits, 0 <= marks < 1 << span
-  claim 0 <= marks << (key_bits - span) <= (marks + 1) << (key_bits - span) <= 1 << key_bits
 }

@@ -4,9 +4,6 @@ part of track
 proof fn shorter_is_met(plan: Plan, shorter: Int, longer: Int) {
   claim every register: Register {
     if shorter <= longer and plan.is_met_by(register, longer) { plan.is_met_by(register, shorter) }
-  } by {
-    plates = Layout { register, length: longer, window: plan.window }
-    less_stays_apart(plates, plates.with_length(shorter), 2 * plan.protection, 2 * plan.protection)
   }
 }
 

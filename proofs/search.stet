@@ -24,14 +24,6 @@ spec fn Track.is_left(
   (reading.misreads(plates) & piece) != 0 or (probe.part_of(plates) & probe.gaps) <= filling
 }
 
-// Counting down within the gaps skips no filling.
-proof fn next_filling(filling: u64, gaps: u64) {
-  require filling != 0, (filling & ~gaps) == 0
-  claim every marks: u64 {
-    if (marks & gaps) < filling { (marks & gaps) <= ((filling - 1) & gaps) }
-  }
-}
-
 // Part of a window is also the start of what follows a later offset, which is how it's indexed.
 proof fn part_is_indexed(plates: Row, start: Int, probe: Probe) {
   require plates.has_window(start), probe.first >= 0, probe.span >= 1
@@ -41,12 +33,5 @@ proof fn part_is_indexed(plates: Row, start: Int, probe: Probe) {
 
   indexed = plates.bits_at(start + probe.first)
   shifted = plates.window_at(start) <<% probe.first
-  prove every k in 0..probe.span { has_mark(indexed, k) == has_mark(shifted, k) } by {
-    bits_are_plates(plates, start + probe.first, k)
-    bits_are_plates(plates, start, probe.first + k)
-    top_bits_keep(plates.bits_at(start), plates.window, probe.first + k)
-    shifted_mark(plates.window_at(start), probe.first, k)
-  }
-
   same_marks_are_equal(indexed, shifted, probe.span)
 }
