@@ -23,6 +23,8 @@
 6. The same plan always gives the same plates, since they're bolted to the ground.
 7. A plate is reported just when it read wrong on several passes in a row, counting the passes on
    which it was in a window that was found. Snow neither blames a plate nor clears it.
+8. Once I've been found, each new mark takes the same small amount of work, however long the track
+   is, for as long as my errors stay within the limit.
 
 ## Other rules
 - "Too long" means too long for the registers that were tried. Another register may go further.

@@ -78,23 +78,52 @@ why snow slows it. A track keeps 8 to 16 bytes for each plate, and a tracker 1. 
 
 ## What's proved and what's tested
 
-Proved:
-- A fix is on the track, with a whole window behind it, and counts no more misread marks than the
+The claims are worded in plates and marks, by layout.stet and promises.stet, and hold for every
+plan and every run of marks. A place *fits* if its plates differ from the last window's visible
+marks in no more than the correction limit.
+
+Proved of `lay_out`:
+- The plates are the register's, and `distance` is exactly the fewest plates in which two windows
+  differ, in both directions. The correction limit is the most that it allows, and at least the
+  plan's protection.
+- A plan of a valid length is accepted just when one of its registers gives that protection, and it
+  gets the first that does. A refusal's reason is true, and `:too_long` has the longest length that
+  would do.
+
+Proved of `locate`, and of `read` for the marks since the last restart:
+- A full window with no more misread and hidden marks than the limit gives the exact position and
+  direction.
+- However many marks are hidden, no wrong place is given while the misread ones are within the
   limit.
-- A place whose misread and hidden marks are within the limit passes the package's test of
-  certainty, and no other place fits when one passes it. That takes the measured distance and the
-  packing of the marks as given.
-- One reading of a plate lengthens or ends that plate's run of wrong readings and no other's, and
-  the report lists just the plates whose runs are long enough.
-- `read` never allocates.
+- The answer is a fix just when one place fits, with the right counts of misread and hidden marks.
+  It's `:several_fit` just when more do, and `:nothing_fits` just when none fits a full window. So
+  `read` and `locate` always agree.
 
-Checked at run time: a track's measured limit is at least the protection that was asked for. Most
-indexes and sums are checked at run time too.
+Proved of the tracker:
+- After a fix, a mark that leaves the next place along within the limit takes no search, and a fixed
+  number of steps. No mark allocates.
+- A mark is judged once, by the first fix that has it in its window, against the plate where that
+  fix puts it. A wrong reading lengthens that plate's run, a right one ends it, and a hidden mark,
+  an unknown answer or a restart changes no run. The report lists just the plates whose runs are
+  long enough, in order.
 
-Only tested, against plain versions that look at every window and every pair:
-- That the plates follow the register, and that marks are packed and turned into a position rightly.
-- That the measured distance, and the longest length in a refusal, are exact.
-- That the index finds every place that fits, and that a search only stops early at a certain one.
-  So the exact answer within the limit, and the unknown answer when several places fit, are tested
-  and not proved.
-- That the tracker agrees with `locate`, and judges the right plate once for each pass.
+`lay_out`, `locate` and `read` are also proved to end, and never to panic.
+
+Where the proofs stop:
+- They can't know where the vehicle is. "Exact" and "wrong" suppose that the window's marks came
+  from plates in a row, which is why the caller has to restart after a turn or a missed plate. A fix
+  with more misread marks than the limit can be wrong, and then the wrong plates are judged.
+- They don't cover running out of memory, or how long a search or laying out takes.
+
+Checked at run time: that a position given to `plate` is on the track, and that a window, a
+protection or a count of passes is within its type.
+
+Only tested:
+- The register's feedback rule, and which registers a plan tries, since the claims use the code's
+  own. The standard registers' first plates are pinned, so a plan's plates can't change unnoticed.
+- That the report takes three passes by default.
+- Speed. test/cheap_tracking.stet checks that a tracked mark is far quicker than a search, and a
+  search far quicker than a scan. Nothing checks the speed in deep snow.
+
+The tests also compare the answers with plain versions that look at every window and every pair.
+test/snow.stet does that for readings in snow, on tracks of up to 1,100,000 plates.
