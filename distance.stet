@@ -127,13 +127,21 @@ fn sort_by_mask(row: Row, mask: u64) -> Buckets {
   bucket_bits = max(min(count.bit_width() - 3, mask.count_ones() + 2), 1)
   spec keys = bucket_keys(row, mask, bucket_bits)
 
+  // A loop for each leg of the trip is quicker than asking at each offset if a window starts there.
   var ends = List.filled(1 << bucket_bits, u32(0))
-  for start in 0..row.trip_size() {
-    invariant every bucket, end in ends { end == tally(keys, bucket, start) }
+  for leg in 0..2 {
+    spec done = leg * row.length
 
-    if row.has_window(start) {
+    invariant every bucket, end in ends { end == tally(keys, bucket, done) }
+
+    first = leg * row.length
+    for start in first..first + count / 2 {
+      invariant every bucket, end in ends { end == tally(keys, bucket, start) }
+
       ends[bucket_of(row.window_at(start) & mask, bucket_bits)] += 1
     }
+
+    proof slots.left_out_change_nothing(keys, first + count / 2, first + row.length)
   }
 
   proof every_window_has_a_slot(row, keys, ends.size)
@@ -149,22 +157,34 @@ fn sort_by_mask(row: Row, mask: u64) -> Buckets {
   }
 
   var starts = List.filled(count, u32(0))
-  for start in 0..row.trip_size() {
+  for leg in 0..2 {
+    spec done = leg * row.length
+
     invariant every bucket, end in ends {
-      end == first_slot(keys, bucket) + tally(keys, bucket, start)
+      end == first_slot(keys, bucket) + tally(keys, bucket, done)
     }
 
-    // The windows before this one are already in their slots.
-    invariant are_placed(starts, keys, 0, start)
+    invariant are_placed(starts, keys, 0, done)
 
-    if not row.has_window(start) { continue }
-    spec before = starts
-    proof slots.slot_is_with_its_key(keys, start)
-    proof slots.first_slot_grows(keys, keys[start] + 1, ends.size)
-    edit end = ends[bucket_of(row.window_at(start) & mask, bucket_bits)]
-    starts[end] = u32(start)
-    end += 1
-    proof slots.placing_keeps_others(before, keys, 0, start, u32(start))
+    first = leg * row.length
+    for start in first..first + count / 2 {
+      invariant every bucket, end in ends {
+        end == first_slot(keys, bucket) + tally(keys, bucket, start)
+      }
+
+      // The windows before this one are already in their slots.
+      invariant are_placed(starts, keys, 0, start)
+
+      spec before = starts
+      proof slots.slot_is_with_its_key(keys, start)
+      proof slots.first_slot_grows(keys, keys[start] + 1, ends.size)
+      edit end = ends[bucket_of(row.window_at(start) & mask, bucket_bits)]
+      starts[end] = u32(start)
+      end += 1
+      proof slots.placing_keeps_others(before, keys, 0, start, u32(start))
+    }
+
+    proof slots.left_out_change_nothing(keys, first + count / 2, first + row.length)
   }
 
   Buckets { starts, ends, keys: proof_only(keys) }

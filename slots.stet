@@ -69,6 +69,11 @@ internal proof fn slot_is_with_its_key(keys: [Int], item: Int) {
   claim first_slot(keys, keys[item]) <= slot(keys, item) < first_slot(keys, keys[item] + 1)
 }
 
+internal proof fn left_out_change_nothing(keys: [Int], from: Int, to: Int) {
+  require 0 <= from <= to <= keys.size, every item in from..to { keys[item] < 0 }
+  claim every key: Size { tally(keys, key, to) == tally(keys, key, from) }
+}
+
 // Putting an item in its slot disturbs no other.
 internal proof fn placing_keeps_others(sorted: [u32], keys: [Int], from: Int, to: Int, item: u32) {
   require item < keys.size, keys[item] >= 0, slot(keys, item) < sorted.size
