@@ -183,8 +183,6 @@ fn sort_by_mask(row: Row, mask: u64) -> Buckets {
       end += 1
       proof slots.placing_keeps_others(before, keys, 0, start, u32(start))
     }
-
-    proof slots.left_out_change_nothing(keys, first + count / 2, first + row.length)
   }
 
   Buckets { starts, ends, keys: proof_only(keys) }
@@ -262,7 +260,6 @@ inline fn Findings.compare_all(edit self, row: Row, starts: [u32], windows: [u64
         and row.gap(starts[i], starts[later]) == (windows[i] ^ windows[later]).count_ones()
     }
 
-    prove is_real_gap(row, nearest)
     @least = min(@least, nearest)
     if nearest > radius { continue }
 

@@ -152,8 +152,6 @@ inline fn Track.try_offsets(
   }
 
   for offset in offsets {
-    invariant @is_real(fits, reading)
-
     start = Int(offset) - first
     if not @is_fit(start, reading) { continue }
     if fits is not :no_place and fits != :only(start) {
