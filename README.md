@@ -100,8 +100,8 @@ Proved of `locate`, and of `read` for the marks since the last restart:
   `read` and `locate` always agree.
 
 Proved of the tracker:
-- After a fix, a mark that leaves the next place along within the limit takes no search, and a fixed
-  number of steps. No mark allocates.
+- After a fix, a mark that leaves the next place along within the limit takes no search, and judges
+  only its own plate. No mark allocates.
 - A mark is judged once, by the first fix that has it in its window, against the plate where that
   fix puts it. A wrong reading lengthens that plate's run, a right one ends it, and a hidden mark,
   an unknown answer or a restart changes no run. The report lists just the plates whose runs are
@@ -113,7 +113,7 @@ Where the proofs stop:
 - They can't know where the vehicle is. "Exact" and "wrong" suppose that the window's marks came
   from plates in a row, which is why the caller has to restart after a turn or a missed plate. A fix
   with more misread marks than the limit can be wrong, and then the wrong plates are judged.
-- They don't cover running out of memory, or how long a search or laying out takes.
+- They don't cover running out of memory, or how long anything takes.
 
 Checked at run time: that a position given to `plate` is on the track, and that a window, a
 protection or a count of passes is within its type.

@@ -1,5 +1,4 @@
 // Follows a vehicle mark by mark, and notes the plates that read wrong along the way.
-import cost
 import ./bits { has_mark }
 import ./layout { Place }
 import ./reading { Mark, Reading }
@@ -87,10 +86,10 @@ pub fn Tracker.read(edit self, mark: Mark) -> Answer {
   claim @track.is_exact_within_limit(result, @marks) and @track.never_misleads(result, @marks)
   claim (result == :unknown(:several_fit)) == @track.do_several_fit(@marks)
 
-  // While the errors stay within the limit, a mark takes no search, however long the track is.
+  // While the errors stay within the limit, a mark takes no search and judges only its own plate.
   claim @place() == if result is :found(fix) { some(fix.place()) } else { none }
   claim if (old self).expects(mark) { Track.search never called }
-  claim if (old self).expects(mark) { cost.steps() <= 4 }
+  claim if (old self).expects(mark) { Streaks.record.calls.size <= 1 }
   claim never allocates
   claim never panics
   claim terminates
