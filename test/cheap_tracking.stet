@@ -1,9 +1,8 @@
 // Checks that following a vehicle costs far less than searching for it, and that a search costs far
-// less than a look at every place. They're timed on the same machine, in turn, and the best of many
-// short runs counts, so other work can't decide the outcome.
+// less than a look at every place, even in snow. They're timed on the same machine, in turn, and
+// the best of many short runs counts, so other work can't decide the outcome.
 import railmarks { Direction, Mark, Plan, Track, Tracker }
 
-const length = 225_105
 const stretch = 5_000
 const rounds = 40
 
@@ -14,6 +13,7 @@ const least_ratio = 6
 const least_searches_per_scan = 50
 
 data TooSlow { tracking: Duration, searching: Duration, scanning: Duration }
+data TooSlowInSnow { length: Int, marks: Text, searching: Duration, scanning: Duration }
 data Lost {}
 
 // Every window has as many faults as the track allows, some misread and some hidden.
@@ -54,7 +54,7 @@ fn time_scanning(track: Track, first: Int) -> Duration {
   }
 
   start = Clock.monotonic()
-  for position in 0..length {
+  for position in 0..track.length() {
     bits = (bits <<% 1) | u64(Int(track.plate(position) is :long))
     found += Int(bits == wanted)
   }
@@ -63,8 +63,35 @@ fn time_scanning(track: Track, first: Int) -> Duration {
   Clock.monotonic() - start
 }
 
-fn main() {
-  track = Track.lay_out(Plan { length, protection: 4 })
+// Fails if a window takes as long to look up as a scan does, however often it's tried.
+fn check_beats_a_scan(track: Track, marks: [Mark], scanning: Duration) {
+  var searching = 1h
+  for _ in 0..rounds {
+    start = Clock.monotonic()
+    if track.locate(marks) == :unknown(:nothing_fits) { fail Lost {} }
+    searching = min(searching, Clock.monotonic() - start)
+    if searching < scanning { return }
+  }
+
+  picture = marks.map(mark => if mark is :hidden { "*" } else { "." }).join("")
+  fail TooSlowInSnow { length: track.length(), marks: picture, searching, scanning }
+}
+
+fn check_snow(track: Track) {
+  var scanning = 1h
+  for _ in 0..rounds { scanning = min(scanning, time_scanning(track, 0)) }
+
+  // One drift passes through the window.
+  for drift in 0..40 {
+    marks = List.filled_by(64, k => {
+      if drift <= k < drift + 25 { Mark.hidden } else { track.plate(1_000 + k) }
+    })
+
+    check_beats_a_scan(track, marks, scanning)
+  }
+}
+
+fn check_within_the_limit(track: Track) {
   for direction in Direction.all {
     var tracking = 1h, searching = 1h, scanning = 1h
     for round in 0..rounds {
@@ -75,10 +102,15 @@ fn main() {
     }
 
     Console.print("{stretch} marks {direction}: tracked in {tracking}, searched in {searching}")
-    Console.print("{length} plates: scanned in {scanning}")
+    Console.print("{track.length()} plates: scanned in {scanning}")
     if tracking * least_ratio > searching
         or searching * least_searches_per_scan > scanning * stretch {
       fail TooSlow { tracking, searching, scanning }
     }
   }
+}
+
+fn main() {
+  check_within_the_limit(Track.lay_out(Plan { length: 225_105, protection: 4 }))
+  check_snow(Track.lay_out(Plan { length: 5_000_000, protection: 1 }))
 }
