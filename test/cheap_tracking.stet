@@ -2,6 +2,7 @@
 // less than a look at every place, even in snow. They're timed on the same machine, in turn, and
 // the best of many short runs counts, so other work can't decide the outcome.
 import railmarks { Direction, Mark, Plan, Track, Tracker }
+import random
 
 const stretch = 5_000
 const rounds = 40
@@ -63,6 +64,31 @@ fn time_scanning(track: Track, first: Int) -> Duration {
   Clock.monotonic() - start
 }
 
+// A window from anywhere on the track, in either direction, with misread marks up to the limit,
+// up to four drifts, and snow between them that ranges from none to total.
+fn snowy_window(track: Track, edit rng: random.Rng) -> List<Mark> {
+  first = rng.below(track.length() - 63)
+  var marks = List.filled_by(64, k => track.plate(first + k))
+  for k in rng.sample(List.filled_by(64, k => k), rng.below(track.correction_limit() + 1)) {
+    marks[k] = if marks[k] is :long { :short } else { :long }
+  }
+
+  drift_count = rng.below(5)
+  for _ in 0..drift_count {
+    size = rng.below(64 / drift_count + 1)
+    start = rng.below(65 - size)
+    for k in start..start + size { marks[k] = :hidden }
+  }
+
+  snow = rng.float().powi(4)
+  for edit mark in marks {
+    if rng.chance(snow) { mark = :hidden }
+  }
+
+  if rng.chance(0.5) { marks.reverse() }
+  marks
+}
+
 // Fails if a window takes as long to look up as a scan does, however often it's tried.
 fn check_beats_a_scan(track: Track, marks: [Mark], scanning: Duration) {
   var searching = 1h
@@ -89,6 +115,11 @@ fn check_snow(track: Track) {
 
     check_beats_a_scan(track, marks, scanning)
   }
+
+  var rng = random.new(1)
+  for _ in 0..5_000 {
+    check_beats_a_scan(track, snowy_window(track, edit rng), scanning)
+  }
 }
 
 fn check_within_the_limit(track: Track) {
@@ -112,5 +143,7 @@ fn check_within_the_limit(track: Track) {
 
 fn main() {
   check_within_the_limit(Track.lay_out(Plan { length: 225_105, protection: 4 }))
-  check_snow(Track.lay_out(Plan { length: 5_000_000, protection: 1 }))
+  for (length, protection) in [(988_232, 3), (2_500_000, 2), (5_000_000, 1)] {
+    check_snow(Track.lay_out(Plan { length, protection }))
+  }
 }
