@@ -73,16 +73,16 @@ internal simd fn Track.search(self, reading: Reading) -> Fits {
   var fits = Fits.no_place, rest = reading.seen
   for pieces_left in reverse 1..@correction_limit() + 2 {
     // A window that fits and hasn't been found is misread in each piece so far.
-    invariant @is_real(fits, reading) and is_head(rest, reading.seen)
+    invariant @is_real(fits, reading) and (rest & ~reading.seen) == 0
     invariant every start: Int {
       if @is_fit(start, reading) and not fits.has(start) {
         (reading.misreads(@row.window_at(start)) & rest).count_ones() < pieces_left - 1
       }
     }
 
-    spec before = rest
-    piece = pieces.cut(edit rest, pieces_left)
-    proof cutting_a_piece(reading.seen, before, rest)
+    piece = pieces.cut(rest, pieces_left, @index.key_bits)
+    proof cutting_a_piece(rest, piece)
+    rest ^= piece
     if @try_piece(reading, piece, edit fits) { break }
   }
 
@@ -91,7 +91,7 @@ internal simd fn Track.search(self, reading: Reading) -> Fits {
 
 // Tries each window that may agree with the piece, and returns true if that settles the search.
 inline fn Track.try_piece(self, reading: Reading, piece: u64, edit fits: Fits) -> Bool {
-  proved require reading.is_tidy(@row.window) and is_run(piece, reading.seen)
+  proved require reading.is_tidy(@row.window) and is_piece(piece, reading.seen, @index.key_bits)
   proved require @is_real(fits, reading)
   claim @is_real(fits, reading) and (not result or @is_outcome(fits, reading))
   claim every start: Int {

@@ -1,11 +1,10 @@
 // An index that finds the windows near a reading without looking at the rest.
 //
-// Cut a reading's visible marks into one more piece than there may be misread marks, and some piece
+// Cut one more piece from a reading's visible marks than there may be misread marks, and some piece
 // has none. So it's enough to look up where each piece occurs exactly. Windows overlap, so a single
 // table of the marks that follow each offset serves every piece, wherever it lies in the window.
 part proofs/pieces
 
-import ./bits { has_mark }
 import ./reading { Reading }
 import ./row { Row }
 import ./slots { are_placed, first_slot, slot, tally }
@@ -92,32 +91,83 @@ internal fn Index.new(row: Row, limit: Size) -> Index {
   Index { row: proof_only(row), key_bits, bounds, offsets }
 }
 
-// Whether `part` is all the marks of `whole` up to some point.
-internal spec fn is_head(part: u64, whole: u64) -> Bool { (whole & (part | ~(part -% 1))) == part }
-
-// Whether `piece` is all the marks of `whole` between two points, and at least one.
-internal spec fn is_run(piece: u64, whole: u64) -> Bool {
-  piece != 0 and is_head(piece, whole & (u64.max_value() >> piece.leading_zeros()))
+// Whether a piece is some of these marks, and they lie close enough together for one key.
+internal spec fn is_piece(piece: u64, marks: u64, key_bits: KeyBits) -> Bool {
+  piece != 0
+    and (piece & ~marks) == 0
+    and 64 - piece.leading_zeros() - piece.trailing_zeros() <= key_bits
 }
 
-// Takes the newest marks from the rest, and leaves enough for each of the other pieces.
-internal inline fn cut(edit rest: u64, pieces_left: Int) -> u64 {
+// Chooses the next piece from the rest of the visible marks. Each mark that a piece lacks doubles
+// the offsets that it finds, so this makes the smallest of the pieces left as large as it can be.
+internal inline fn cut(rest: u64, pieces_left: Int, key_bits: KeyBits) -> u64 {
   proved require 1 <= pieces_left <= rest.count_ones()
-  claim is_head(rest, old rest) and result == old rest ^ rest and result != 0
-  claim rest.count_ones() >= pieces_left - 1
+  claim is_piece(result, rest, key_bits) and (rest ^ result).count_ones() >= pieces_left - 1
 
-  whole = rest
-  for taken in 0..whole.count_ones() / pieces_left {
-    invariant is_head(rest, whole) and rest.count_ones() == whole.count_ones() - taken
+  for size in reverse 2..min(rest.count_ones() / pieces_left, key_bits) + 1 {
+    piece = newest_piece(rest, size, key_bits) else continue
+    if has_pieces(rest ^ piece, pieces_left - 1, size, key_bits) { return piece }
+  }
+
+  // Any one mark fits in a key.
+  u64(1) << rest.trailing_zeros()
+}
+
+// Whether this many pieces of this size can be cut from the marks.
+inline fn has_pieces(marks: u64, count: Int, size: Int, key_bits: KeyBits) -> Bool {
+  proved require size >= 1
+
+  var rest = marks
+  for _ in 0..count { rest ^= newest_piece(rest, size, key_bits) else return false }
+  true
+}
+
+// The newest `size` marks that fit in one key. It passes over any that a drift has cut off.
+inline fn newest_piece(marks: u64, size: Int, key_bits: KeyBits) -> u64? {
+  proved require size >= 1
+  claim if result is some(piece) {
+    is_piece(piece, marks, key_bits) and piece.count_ones() == size
+  }
+
+  var rest = marks
+  while rest != 0 {
+    invariant (rest & ~marks) == 0
+    decreases rest
+
+    near = near_newest(rest, key_bits)
+    if near.count_ones() >= size {
+      piece = newest_marks(near, size)
+      proof near_marks_are_a_piece(piece, rest, marks, key_bits)
+      return piece
+    }
 
     rest &= rest - 1
   }
 
-  whole ^ rest
+  none
+}
+
+// The marks that fit in a key which ends with the newest of them.
+inline fn near_newest(marks: u64, key_bits: KeyBits) -> u64 {
+  marks & (u64.max_value() >> max(64 - marks.trailing_zeros() - key_bits, 0))
+}
+
+inline fn newest_marks(marks: u64, count: Int) -> u64 {
+  proved require 0 <= count <= marks.count_ones()
+  claim (result & ~marks) == 0 and result.count_ones() == count
+
+  var older = marks
+  for taken in 0..count {
+    invariant (older & ~marks) == 0 and older.count_ones() == marks.count_ones() - taken
+
+    older &= older - 1
+  }
+
+  marks ^ older
 }
 
 // What to look up for a piece: the `span` marks that begin `first` marks into the window. `known`
-// has those that read long, and `gaps` those that are hidden.
+// has the piece's marks that read long, and `gaps` those that it lacks, which snow hid.
 internal data Probe { first: Int, span: Int, known: u64, gaps: u64 }
 
 // The same marks of another word.
@@ -126,7 +176,7 @@ internal spec fn Probe.part_of(self, bits: u64) -> u64 {
 }
 
 internal inline fn Index.probe(self, reading: Reading, piece: u64) -> Probe {
-  proved require reading.is_tidy(@row.window) and is_run(piece, reading.seen)
+  proved require reading.is_tidy(@row.window) and is_piece(piece, reading.seen, @key_bits)
   claim result.first >= 0 and 1 <= result.span <= @key_bits
   claim result.first + result.span <= @row.window
   claim result.known < 1 << result.span and result.gaps < 1 << result.span
@@ -139,9 +189,9 @@ internal inline fn Index.probe(self, reading: Reading, piece: u64) -> Probe {
   }
 
   first = piece.leading_zeros()
-  span = min(64 - piece.trailing_zeros() - first, @key_bits)
-  known = (reading.longs <<% first) >> (64 - span)
-  gaps = (~reading.seen <<% first) >> (64 - span)
+  span = 64 - piece.trailing_zeros() - first
+  known = ((reading.longs & piece) <<% first) >> (64 - span)
+  gaps = (~piece <<% first) >> (64 - span)
   probe = Probe { first, span, known, gaps }
   prove every plates: u64 {
     if (reading.misreads(plates) & piece) == 0 {

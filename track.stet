@@ -4,7 +4,7 @@ part certainty, locate, promises, proofs/answers, proofs/plans, proofs/search
 import ./bits { bits_count_marks, disjoint_counts, has_mark, is_within, same_marks_are_equal }
 import ./distance
 import ./layout { Direction, Layout, Place, less_stays_apart }
-import ./pieces { Index, Probe, cutting_a_piece, is_head, is_run }
+import ./pieces { Index, Probe, cutting_a_piece, is_piece }
 import ./reading { Mark, Reading }
 import ./register { Register, standard_registers }
 import ./row {

@@ -8,51 +8,50 @@ proof fn key_extends_piece(bits: u64, span: Int, key_bits: KeyBits) {
   claim marks << (key_bits - span) <= bits >> (64 - key_bits) < (marks + 1) << (key_bits - span)
 }
 
-// A piece that's cut from a head is a run, and each misread mark that it has is one fewer to come.
-internal proof fn cutting_a_piece(seen: u64, before: u64, after: u64) {
-  require is_head(before, seen), is_head(after, before), before != after
-  claim is_head(after, seen) and is_run(before ^ after, seen)
+// Any of the marks that are within a key of the newest make a piece.
+proof fn near_marks_are_a_piece(piece: u64, rest: u64, marks: u64, key_bits: KeyBits) {
+  require piece != 0, (rest & ~marks) == 0, (piece & ~near_newest(rest, key_bits)) == 0
+  claim is_piece(piece, marks, key_bits)
+
+  prove piece.trailing_zeros() >= rest.trailing_zeros()
+
+  zeros_stay_clear(piece, rest, max(64 - rest.trailing_zeros() - key_bits, 0))
+}
+
+proof fn zeros_stay_clear(piece: u64, rest: u64, zeros: Int) {
+  require 0 <= zeros < 64, (piece & ~(rest & (u64.max_value() >> zeros))) == 0
+  claim piece.leading_zeros() >= zeros
+}
+
+// Each misread mark that a piece has is one fewer to come.
+internal proof fn cutting_a_piece(rest: u64, piece: u64) {
+  require (piece & ~rest) == 0
   claim every misreads: u64 {
-    (misreads & after).count_ones() + Int((misreads & (before ^ after)) != 0)
-      <= (misreads & before).count_ones()
+    (misreads & (rest ^ piece)).count_ones() + Int((misreads & piece) != 0)
+      <= (misreads & rest).count_ones()
   } by {
-    piece_takes_its_misreads(misreads, before, after)
+    piece_takes_its_misreads(misreads, rest, piece)
   }
 }
 
-proof fn piece_takes_its_misreads(misreads: u64, before: u64, after: u64) {
-  require (after & ~before) == 0
-  claim (misreads & after).count_ones() + Int((misreads & (before ^ after)) != 0)
-    <= (misreads & before).count_ones()
+proof fn piece_takes_its_misreads(misreads: u64, rest: u64, piece: u64) {
+  require (piece & ~rest) == 0
+  claim (misreads & (rest ^ piece)).count_ones() + Int((misreads & piece) != 0)
+    <= (misreads & rest).count_ones()
 
-  (later, here) = (misreads & after, misreads & (before ^ after))
+  here = misreads & piece
   prove here == 0 or here.count_ones() >= 1
 }
 
 proof fn filling_the_gaps(reading: Reading, piece: u64, probe: Probe, plates: u64) {
-  require is_run(piece, reading.seen), probe.first == piece.leading_zeros(), probe.first < 64
-  require 1 <= probe.span <= 64 - piece.trailing_zeros() - probe.first
-  require (reading.longs & ~reading.seen) == 0, (reading.misreads(plates) & piece) == 0
+  require (piece & ~reading.seen) == 0, (reading.misreads(plates) & piece) == 0
   claim probe.part_of(plates)
-    == (probe.part_of(reading.longs) | (probe.part_of(plates) & probe.part_of(~reading.seen)))
+    == (probe.part_of(reading.longs & piece) | (probe.part_of(plates) & probe.part_of(~piece)))
 
-  filled = reading.longs | (plates & ~reading.seen)
-  prove every k in 0..probe.span {
-    has_mark(plates <<% probe.first, k) == has_mark(filled <<% probe.first, k)
-  } by {
-    run_has_all_that_is_seen(piece, reading.seen, probe.first + k)
-  }
+  prove plates == ((reading.longs & piece) | (plates & ~piece))
 
-  bits.same_marks_are_equal(plates <<% probe.first, filled <<% probe.first, probe.span)
-  part_is_bitwise(probe, plates, ~reading.seen)
-  part_is_bitwise(probe, reading.longs, plates & ~reading.seen)
-}
-
-proof fn run_has_all_that_is_seen(piece: u64, seen: u64, k: Int) {
-  require is_run(piece, seen), piece.leading_zeros() <= k < 64 - piece.trailing_zeros()
-  claim has_mark(piece, k) == has_mark(seen, k)
-
-  prove has_mark(piece | ~(piece -% 1), k)
+  part_is_bitwise(probe, plates, ~piece)
+  part_is_bitwise(probe, reading.longs & piece, plates & ~piece)
 }
 
 proof fn part_is_bitwise(probe: Probe, a: u64, b: u64) {
