@@ -141,6 +141,7 @@ fn sort_by_mask(row: Row, mask: u64) -> Buckets {
       ends[bucket_of(row.window_at(start) & mask, bucket_bits)] += 1
     }
 
+    // No window starts in the rest of this leg, so the tallies hold up to the next.
     proof slots.left_out_change_nothing(keys, first + count / 2, first + row.length)
   }
 
