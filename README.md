@@ -64,13 +64,13 @@ These are the longest tracks from the standard registers, with windows of 64.
 |-|-|-|-|-|-|-|-|
 | Plates | 7,380,996 | 988,232 | 225,105 | 28,171 | 7,149 | 1,560 | 455 |
 
-bench/main.stet measured these times on a Xeon. Laying out uses its four cores.
+bench/main.stet measured these times on an EPYC. Laying out uses its four cores.
 
-| Plates, protection | Lay out | `locate` | `read` | `read`, 10% hidden | `read`, 30% hidden |
-|-|-|-|-|-|-|
-| 10,000, 5 | 2 ms | 0.3 µs | 10 ns | 0.7 µs | 4 µs |
-| 899,260, 3 | 0.2 s | 0.4 µs | 7 ns | 2 µs | 23 µs |
-| 50,000,000, 1 | 12 s | 1.3 µs | 13 ns | 2 µs | 90 µs |
+| Plates, protection | Lay out | `locate` | `read` | `read`, 10% hidden | `read`, 30% hidden | Slowest `read` in a drift |
+|-|-|-|-|-|-|-|
+| 10,000, 5 | 1 ms | 0.2 µs | 8 ns | 0.5 µs | 2 µs | 8 µs |
+| 899,260, 3 | 0.1 s | 0.3 µs | 8 ns | 1.3 µs | 13 µs | 0.2 ms |
+| 50,000,000, 1 | 7 s | 0.7 µs | 8 ns | 0.8 µs | 15 µs | 0.7 ms |
 
 `read` searches the index whenever the errors in its window leave room for a second place, which is
 why snow slows it. A track keeps 8 to 16 bytes for each plate, and a tracker 1. Laying out peaks at
@@ -123,7 +123,9 @@ Only tested:
   own. The standard registers' first plates are pinned, so a plan's plates can't change unnoticed.
 - That the report takes three passes by default.
 - Speed. test/cheap_tracking.stet checks that a tracked mark is far quicker than a search, and a
-  search far quicker than a scan. Nothing checks the speed in deep snow.
+  search far quicker than a scan. On tracks of about 1 to 5 million plates, it also checks that
+  drifts and deep snow never make a search slower than a scan. Nothing checks the speed of laying
+  out.
 
 The tests also compare the answers with plain versions that look at every window and every pair.
 test/snow.stet does that for readings in snow, on tracks of up to 1,100,000 plates.

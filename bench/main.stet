@@ -69,6 +69,29 @@ fn time_tracking(track: Track, snow_percent: Int, edit rng: random.Rng) {
   )
 }
 
+// The slowest mark on a drive through one drift.
+fn slowest_in_drift(track: Track, drift: Int) -> Duration {
+  var tracker = Tracker.new(track), slowest = 0s
+  for position in 0..min(track.length(), 200) {
+    mark = if 64 <= position < 64 + drift { Mark.hidden } else { track.plate(position) }
+    start = Clock.monotonic()
+    _ = tracker.read(mark)
+    slowest = max(slowest, Clock.monotonic() - start)
+  }
+
+  slowest
+}
+
+// Each drift is driven twice, since one mark's time is easily spoiled by other work.
+fn time_drifts(track: Track) {
+  var slowest = 0s
+  for drift in 1..=64 {
+    slowest = max(slowest, min(slowest_in_drift(track, drift), slowest_in_drift(track, drift)))
+  }
+
+  Console.print("slowest read in a drift: {slowest}")
+}
+
 fn nanoseconds_each(start: MonotonicTime, count: Int) -> Int {
   (Clock.monotonic() - start).micros() * 1000 / count
 }
@@ -87,4 +110,5 @@ fn main() {
   var rng = random.new(1)
   time_lookups(track, edit rng)
   for snow_percent in [0, 2, 10, 30] { time_tracking(track, snow_percent, edit rng) }
+  time_drifts(track)
 }
