@@ -1,6 +1,12 @@
 # Notes
 
 ## Open questions about the spec
+- **Should a fix in deep snow be trusted?** Here it's given whenever just one place fits, and it
+  judges plates. But on 10,000 plates with a limit of 5, six bent plates beside a drift of 30 gave
+  a wrong place at 97% of the spots tried, and after three passes had sound plates reported at 93%.
+  Answering unknown whenever misread and hidden plates together are over the limit would all but
+  end that, and would lose most fixes once a tenth of the plates are hidden. A middle way is to give
+  those fixes, but judge no plates by them.
 - **Is a hidden plate an error?** Here it counts as one whole error, like a misread plate. Counting
   it as half, as erasure codes do, would promise a fix in deeper snow, but there a single misread
   plate could give a wrong position. The safer rule was kept.
@@ -10,7 +16,11 @@
 - **How often is "repeatedly"?** Here, on three passes in a row, unless the caller gives a number.
 - **May the vehicle turn back, or miss a plate?** The spec doesn't say. For the first few marks
   after either, the evidence is the same as a few misread plates, so the caller has to restart the
-  tracker. If it doesn't, positions can be wrong until the marks no longer fit.
+  tracker. If it doesn't, positions can be wrong until the marks no longer fit, which took up to 28
+  marks with a limit of 5, and sound plates can be reported.
+- **Should a long damaged stretch be reported whole?** Here a plate is only judged in a window that
+  was found, so with a limit of 5, a stretch of 30 bad plates is reported as its first 5 and last 5.
+  Judging the rest would mean trusting that no plate was missed between two fixes.
 
 ## Rules that must always hold
 1. A full window whose misread and hidden plates are within the correction limit gives my exact
@@ -22,9 +32,11 @@
 5. I never get a track with less protection than I asked for: one that's too long is refused.
 6. The same plan always gives the same plates, since they're bolted to the ground.
 7. A plate is reported just when it read wrong on several passes in a row, counting the passes on
-   which it was in a window that was found. Snow neither blames a plate nor clears it.
+   which it was in a window that was found. Snow neither blames a plate nor clears it. This supposes
+   that the places found were right, as they are under rule 2.
 8. Once I've been found, each new mark takes the same small amount of work, however long the track
    is, for as long as my errors stay within the limit.
+9. On a long track, no drift makes a mark take longer than a look at every plate would.
 
 ## Other rules
 - "Too long" means too long for the registers that were tried. Another register may go further.
@@ -33,6 +45,5 @@
 - Less than a full window is always unknown, even if only one place would fit it.
 - The track has two ends, and isn't a loop.
 - One right reading takes a plate off the report, so one that's only sometimes wrong comes and goes.
-- A plate in the middle of a damaged stretch isn't reported if no window that has it can be found.
 - Asking for a plate that's off the track, or giving a window, a protection or a count of passes
   that's outside its type, is the caller's mistake, and panics.

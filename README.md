@@ -50,8 +50,12 @@ the next few marks look like misread plates, and can give a wrong position and b
 
 An answer is `:found(fix)`, with the `position` of the plate just read, the `direction`, and counts
 of the `misread` and `hidden` marks. Or it's `:unknown` with a reason: `:too_few_marks`,
-`:nothing_fits` or `:several_fit`. With more misread plates than the limit a fix can be wrong, and
-that's likelier in deep snow, so a cautious caller can ignore a fix with many hidden marks.
+`:nothing_fits` or `:several_fit`.
+
+**With more misread plates than the limit a fix can be wrong, and in deep snow that's common.** With
+one too many and about half of the window hidden, a third of readings can give another place,
+anywhere on the track. A cautious caller uses a fix only if `misread + hidden` is within the limit.
+`faulty_plates` trusts every fix, so it can then list sound plates, even ones that weren't passed.
 
 demo/main.stet drives a railcar through a winter's weather. Build it with
 `stet build demo/main.stet -o tmp/demo`, and run `tmp/demo`.
@@ -74,7 +78,11 @@ bench/main.stet measured these times on an EPYC. Laying out uses its four cores.
 
 `read` searches the index whenever the errors in its window leave room for a second place, which is
 why snow slows it. A track keeps 8 to 16 bytes for each plate, and a tracker 1. Laying out peaks at
-25 to 45 on four cores. The largest that has been run is 200 million plates, in 140 s and 7 GB.
+25 to 45 on four cores. The largest that has been run is 200 million plates, in 140 s and 7 GB. A
+plan isn't refused for needing more memory than there is.
+
+Those times suppose that the plates look random. A register of your own that makes every third plate
+the same took 80 s to lay out 2 million plates.
 
 ## What's proved and what's tested
 
