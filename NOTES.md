@@ -7,20 +7,6 @@
   Answering unknown whenever misread and hidden plates together are over the limit would all but
   end that, and would lose most fixes once a tenth of the plates are hidden. A middle way is to give
   those fixes, but judge no plates by them.
-- **Is a hidden plate an error?** Here it counts as one whole error, like a misread plate. Counting
-  it as half, as erasure codes do, would promise a fix in deeper snow, but there a single misread
-  plate could give a wrong position. The safer rule was kept.
-- **When does a place "fit the evidence"?** Here, when the visible marks of the last window differ
-  from it in no more than the correction limit. If two places fit, the answer is unknown even when
-  one is nearer, and even when the vehicle knew where it was a mark ago.
-- **How often is "repeatedly"?** Here, on three passes in a row, unless the caller gives a number.
-- **May the vehicle turn back, or miss a plate?** The spec doesn't say. For the first few marks
-  after either, the evidence is the same as a few misread plates, so the caller has to restart the
-  tracker. If it doesn't, positions can be wrong until the marks no longer fit, which took up to 28
-  marks with a limit of 5, and sound plates can be reported.
-- **Should a long damaged stretch be reported whole?** Here a plate is only judged in a window that
-  was found, so with a limit of 5, a stretch of 30 bad plates is reported as its first 5 and last 5.
-  Judging the rest would mean trusting that no plate was missed between two fixes.
 
 ## Rules that must always hold
 1. A full window whose misread and hidden plates are within the correction limit gives my exact
@@ -39,6 +25,13 @@
 9. On a long track, no drift makes a mark take longer than a look at every plate would.
 
 ## Other rules
+- A hidden plate counts as one whole error against the correction limit.
+- A place fits when the window's visible marks differ from it in no more than that limit. If two
+  fit, the answer is unknown even when one is nearer, or the vehicle knew where it was a mark ago.
+- "Repeatedly" is three passes in a row, unless the caller gives a number.
+- For now, the caller restarts after a turn or a missed plate.
+- A long damaged stretch may be reported by its two ends alone.
+- A patterned register of one's own may be slow to lay out, and a plan isn't refused for its memory.
 - "Too long" means too long for the registers that were tried. Another register may go further.
 - A window has at most 64 marks, so that it fits a machine word, and a track at most 2^31 - 1
   plates, so that the index can use 32-bit offsets.
