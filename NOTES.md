@@ -10,7 +10,7 @@
 
 ## Rules that must always hold
 1. A full window whose misread and hidden plates are within the correction limit gives my exact
-   position and direction.
+   position and direction, and that fix is firm.
 2. However much snow there is, I'm never given a wrong place while the misread plates are within
    the limit.
 3. When more than one place fits what I read, or none does, I'm told that it's unknown.

@@ -48,9 +48,12 @@ the next few marks look like misread plates, and can give a wrong position and b
 | `tracker.restart()` | Forgets the marks, but not the faulty plates. |
 | `tracker.faulty_plates(passes: 3)` | The plates that read wrong on that many passes in a row, from 1 to 255. |
 
-An answer is `:found(fix)`, with the `position` of the plate just read, the `direction`, and counts
-of the `misread` and `hidden` marks. Or it's `:unknown` with a reason: `:too_few_marks`,
+An answer is `:found(fix)`, with the `position` of the plate just read, the `direction`, counts of
+the `misread` and `hidden` marks, and `is_firm`. Or it's `:unknown` with a reason: `:too_few_marks`,
 `:nothing_fits` or `:several_fit`.
+
+A fix is *firm* when twice its misread marks, plus its hidden marks, come to less than
+`track.distance`. Every fix within the correction limit is firm, and so are many in light snow.
 
 **With more misread plates than the limit a fix can be wrong, and in deep snow that's common.** With
 one too many and about half of the window hidden, a third of readings can give another place,

@@ -2,7 +2,9 @@
 part of track
 
 // `position` is the plate that was read last. `misread` and `hidden` count marks in the window.
-pub data Fix { position: Int, direction: Direction, misread: Int, hidden: Int }
+// A fix is firm if twice `misread`, plus `hidden`, is less than the track's distance. Any other is
+// doubtful, since snow has left too little to check it by.
+pub data Fix { position: Int, direction: Direction, misread: Int, hidden: Int, is_firm: Bool }
 
 // A place fits if the window's visible marks differ from it in no more than the correction limit.
 pub type Doubt = too_few_marks | nothing_fits | several_fit
@@ -191,11 +193,14 @@ internal inline fn Track.answer(self, fits: Fits, reading: Reading) -> Answer {
     :several => :unknown(:several_fit)
     :only(start) => {
       place = @row.place_after(start)
+      misread = @misread_count(start, reading)
+      hidden = reading.hidden_count(@row.window)
       :found(Fix {
         position: place.position,
         direction: place.direction,
-        misread: @misread_count(start, reading),
-        hidden: reading.hidden_count(@row.window),
+        misread,
+        hidden,
+        is_firm: 2 * misread + hidden < @distance,
       })
     }
   }

@@ -4,8 +4,8 @@ import ./reading { Mark }
 import ./track { Fix, Plan, Track }
 import ./weather { UsefulWindow, damaged, some_track, views_of }
 
-fn fix_at(view: plain.View, misread: Int, hidden: Int) -> Fix {
-  Fix { position: view.place.position, direction: view.place.direction, misread, hidden }
+fn fix_at(view: plain.View, misread: Int, hidden: Int, is_firm: Bool) -> Fix {
+  Fix { position: view.place.position, direction: view.place.direction, misread, hidden, is_firm }
 }
 
 test "errors within the limit give the exact place, from every place" {
@@ -16,7 +16,7 @@ test "errors within the limit give the exact place, from every place" {
   for view in views_of(track) {
     for misread in [0, rng.below(limit + 1), limit] {
       marks = damaged(view.marks, misread, limit - misread, edit rng)
-      expect track.locate(marks) == :found(fix_at(view, misread, limit - misread))
+      expect track.locate(marks) == :found(fix_at(view, misread, limit - misread, is_firm: true))
     }
   }
 }
@@ -29,10 +29,24 @@ test "every pair of errors is corrected on a track that allows two" {
         var marks = view.marks.map(weather.mark)
         marks[first] = weather.mark(not view.marks[first])
         marks[second] = weather.mark(not view.marks[second])
-        expect track.locate(marks) == :found(fix_at(view, 2, 0))
+        expect track.locate(marks) == :found(fix_at(view, 2, 0, is_firm: true))
       }
     }
   }
+}
+
+test "one more hidden mark makes a firm fix doubtful, at an odd distance or an even one" {
+  (length, distance, last, most_hidden) = each((10_000, 11, 1_063, 8), (1_000, 14, 563, 11))
+  track = Track.lay_out(Plan { length, protection: 5 })
+  expect track.distance == distance
+
+  var marks = List.filled_by(64, k => track.plate(last - 63 + k))
+  marks[30] = weather.mark(marks[30] is :short)
+  hidden = each(most_hidden, most_hidden + 1)
+  for k in 0..hidden { marks[k] = :hidden }
+  is_firm = hidden == most_hidden
+  expect track.locate(marks)
+    == :found(Fix { position: last, direction: :forward, misread: 1, hidden, is_firm })
 }
 
 test "no depth of snow gives a wrong place" (window: UsefulWindow, extra: u8, seed: u64) {
@@ -42,7 +56,8 @@ test "no depth of snow gives a wrong place" (window: UsefulWindow, extra: u8, se
   misread = track.correction_limit()
   for hidden in 0..=window - misread {
     answer = track.locate(damaged(view.marks, misread, hidden, edit rng))
-    expect answer == :found(fix_at(view, misread, hidden))
+    is_firm = 2 * misread + hidden < track.distance
+    expect answer == :found(fix_at(view, misread, hidden, is_firm))
       or hidden > 0 and answer == :unknown(:several_fit)
   }
 }
@@ -56,7 +71,7 @@ test "the index agrees with a look at every place" (window: UsefulWindow, extra:
     misread = rng.below(limit + 2)
     view = try rng.choice(views)
     marks = damaged(view.marks, misread, rng.below(window - misread + 1), edit rng)
-    expect track.locate(marks) == plain.locate(views, limit, marks)
+    expect track.locate(marks) == plain.locate(views, track.distance, marks)
   }
 }
 
@@ -65,7 +80,7 @@ test "every reading of a small track gets the plain answer" {
   views = views_of(track)
   for code in 0..3.pow(8) {
     marks = List.filled_by(8, k => Mark.all[code / 3.pow(k) % 3])
-    expect track.locate(marks) == plain.locate(views, track.correction_limit(), marks)
+    expect track.locate(marks) == plain.locate(views, track.distance, marks)
   }
 }
 
@@ -93,7 +108,7 @@ test "it takes a full window, and ignores what came before" {
   marks = List.filled_by(64, k => track.plate(100 + k))
   expect track.locate(marks[..each(0, 1, 63)]) == :unknown(:too_few_marks)
   expect track.locate(List.filled(10, Mark.hidden) + marks)
-    == :found(Fix { position: 163, direction: :forward, misread: 0, hidden: 0 })
+    == :found(Fix { position: 163, direction: :forward, misread: 0, hidden: 0, is_firm: true })
   expect track.locate(marks.reversed())
-    == :found(Fix { position: 100, direction: :backward, misread: 0, hidden: 0 })
+    == :found(Fix { position: 100, direction: :backward, misread: 0, hidden: 0, is_firm: true })
 }

@@ -49,8 +49,9 @@ fn number(marks: [Bool]) -> u64 {
   word
 }
 
-// Compares the marks with every view.
-pub fn locate(all: [View], limit: Int, marks: [Mark]) -> Answer {
+// Compares the marks with every view of a track that has this distance.
+pub fn locate(all: [View], track_distance: Int, marks: [Mark]) -> Answer {
+  limit = (track_distance - 1) / 2
   hidden = marks.count(mark => mark is :hidden)
   var fixes = List<Fix>()
   for view in all {
@@ -66,6 +67,7 @@ pub fn locate(all: [View], limit: Int, marks: [Mark]) -> Answer {
         direction: view.place.direction,
         misread,
         hidden,
+        is_firm: 2 * misread + hidden < track_distance,
       })
     }
   }

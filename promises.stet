@@ -27,6 +27,11 @@ pub spec fn Track.fits(self, place: Place, marks: [Mark]) -> Bool {
     and @misread_at(place, marks) <= @correction_limit()
 }
 
+// Whether a fix at this place would be firm. A hidden mark weighs half as much as a misread one.
+pub spec fn Track.is_firm_at(self, place: Place, marks: [Mark]) -> Bool {
+  2 * @misread_at(place, marks) + @hidden_in(marks) < @distance
+}
+
 pub spec fn Fix.place(self) -> Place { Place { position: @position, direction: @direction } }
 
 // Whether this is the answer that a look at every place would give.
@@ -36,6 +41,7 @@ pub spec fn Track.is_answer(self, answer: Answer, marks: [Mark]) -> Bool {
     :found(fix) => (every place: Place { @fits(place, marks) == (place == fix.place()) })
       and fix.misread == @misread_at(fix.place(), marks)
       and fix.hidden == @hidden_in(marks)
+      and fix.is_firm == @is_firm_at(fix.place(), marks)
     :unknown(:too_few_marks) => marks.size < @window()
     :unknown(:nothing_fits) => marks.size >= @window()
       and every place: Place { not @fits(place, marks) }
@@ -58,11 +64,13 @@ pub spec fn Track.is_within_limit(self, place: Place, marks: [Mark]) -> Bool {
 }
 
 // Wherever the vehicle really is, if its errors are within the limit, the answer is that very
-// place.
+// place, and is firm.
 pub spec fn Track.is_exact_within_limit(self, answer: Answer, marks: [Mark]) -> Bool {
   opaque
   every truth: Place {
-    if @is_within_limit(truth, marks) { answer is :found(fix) and fix.place() == truth }
+    if @is_within_limit(truth, marks) {
+      answer is :found(fix) and fix.place() == truth and fix.is_firm
+    }
   }
 }
 

@@ -11,7 +11,7 @@ test "a vehicle is found after one window, and followed to the end" {
       == if position < 83 {
         :unknown(:too_few_marks)
       } else {
-        :found(Fix { position, direction: :forward, misread: 0, hidden: 0 })
+        :found(Fix { position, direction: :forward, misread: 0, hidden: 0, is_firm: true })
       }
   }
 
@@ -21,7 +21,7 @@ test "a vehicle is found after one window, and followed to the end" {
       == if position > 135 {
         :unknown(:too_few_marks)
       } else {
-        :found(Fix { position, direction: :backward, misread: 0, hidden: 0 })
+        :found(Fix { position, direction: :backward, misread: 0, hidden: 0, is_firm: true })
       }
   }
 }
@@ -42,7 +42,8 @@ test "a vehicle is lost in a drift, and found beyond it" {
   })
 
   expect answers[199] == :unknown(:several_fit)
-  expect answers[263] == :found(Fix { position: 263, direction: :forward, misread: 0, hidden: 0 })
+  expect answers[263]
+    == :found(Fix { position: 263, direction: :forward, misread: 0, hidden: 0, is_firm: true })
   for at in 63..400 {
     expect answers[at] is :found(fix) and fix.position == at
       or answers[at] == :unknown(:several_fit)
@@ -90,7 +91,7 @@ test "whatever happens, it answers as a look at every place would" (
         == if marks.size < window {
           :unknown(:too_few_marks)
         } else {
-          plain.locate(views, track.correction_limit(), marks.last_items(window))
+          plain.locate(views, track.distance, marks.last_items(window))
         }
     }
   }

@@ -104,7 +104,9 @@ internal proof fn outcome_keeps_promises(
 
   outcome_is_answer(track, fits, reading, marks)
   prove every truth: Place {
-    if track.is_within_limit(truth, marks) { answer is :found(fix) and fix.place() == truth }
+    if track.is_within_limit(truth, marks) {
+      answer is :found(fix) and fix.place() == truth and fix.is_firm
+    }
   } by {
     within_limit_is_certain(track, truth, reading, marks)
     certain_is_outcome(track, track.row.start_of(truth), reading)

@@ -40,7 +40,7 @@ fn drive_at_the_limit(track: Track, direction: Direction) {
     answer = tracker.read(mark)
     if step % 100 < 63 { continue }
     check(
-      answer == :found(Fix { position, direction, misread: spots.size, hidden: 0 }),
+      answer == :found(Fix { position, direction, misread: spots.size, hidden: 0, is_firm: true }),
       "errors within the limit give the exact place",
     )
   }

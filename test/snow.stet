@@ -31,7 +31,8 @@ fn all_windows(track: Track) -> List<u64> {
   windows
 }
 
-simd fn plain_locate(windows: [u64], limit: Int, marks: [Mark]) -> Answer {
+simd fn plain_locate(windows: [u64], distance: Int, marks: [Mark]) -> Answer {
+  limit = (distance - 1) / 2
   hidden = marks.count(mark => mark is :hidden)
   var answer: Answer = :unknown(:nothing_fits)
   for direction in Direction.all {
@@ -41,7 +42,8 @@ simd fn plain_locate(windows: [u64], limit: Int, marks: [Mark]) -> Answer {
       if misread > limit { continue }
       if answer is :found(_) { return :unknown(:several_fit) }
       position = if direction is :forward { first + window - 1 } else { first }
-      answer = :found(Fix { position, direction, misread, hidden })
+      is_firm = 2 * misread + hidden < distance
+      answer = :found(Fix { position, direction, misread, hidden, is_firm })
     }
   }
 
@@ -70,7 +72,7 @@ fn compare(track: Track, windows: [u64], marks: [Mark]) {
     tracked = tracker.read(mark)
     if at < window - 1 { continue }
     last = marks[..=at].last_items(window)
-    expected = plain_locate(windows, track.correction_limit(), last)
+    expected = plain_locate(windows, track.distance, last)
     for given in [tracked, track.locate(last)] {
       if given == expected { continue }
       fail Disagreement {
