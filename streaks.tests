@@ -1,6 +1,6 @@
 import random
 import ./layout { Direction }
-import ./track { Plan, Track }
+import ./track { Answer, Fix, Plan, Track }
 import ./tracker { Tracker }
 import ./weather
 
@@ -8,14 +8,31 @@ const length = 200
 
 fn new_tracker() -> Tracker { Tracker.new(Track.lay_out(Plan { length, protection: 4 })) }
 
+// Its distance is 11.
+fn long_track() -> Track { Track.lay_out(Plan { length: 10_000, protection: 5 }) }
+
+// The positions from one plate to another, either way, including both.
+fn span(first: Int, last: Int) -> List<Int> {
+  List.filled_by((last - first).abs() + 1, k => if first <= last { first + k } else { first - k })
+}
+
+// Reads these plates after a restart, and returns the answer at each.
+fn run(edit tracker: Tracker, route: [Int], wrong: [Int], hidden: [Int] = []) -> List<Answer> {
+  tracker.restart()
+  route.map(at => {
+    is_long = (tracker.track.plate(at) is :long) != wrong.has(at)
+    tracker.read(if hidden.has(at) { :hidden } else { weather.mark(is_long) })
+  })
+}
+
 // Drives the whole track after a restart.
 fn drive(edit tracker: Tracker, direction: Direction, wrong: [Int], hidden: [Int] = []) {
-  tracker.restart()
-  for step in 0..length {
-    at = if direction is :forward { step } else { length - 1 - step }
-    is_long = (tracker.track.plate(at) is :long) != wrong.has(at)
-    _ = tracker.read(if hidden.has(at) { :hidden } else { weather.mark(is_long) })
-  }
+  route = if direction is :forward { span(0, length - 1) } else { span(length - 1, 0) }
+  _ = run(edit tracker, route, wrong, hidden)
+}
+
+fn forward_fix(position: Int, misread: Int, hidden: Int, is_firm: Bool) -> Answer {
+  :found(Fix { position, direction: :forward, misread, hidden, is_firm })
 }
 
 test "a plate is reported on its third wrong pass, even at an end of the track" {
@@ -47,6 +64,17 @@ test "a plate that has been wrong for a long time stays reported" {
   var tracker = new_tracker()
   for _ in 0..260 { drive(edit tracker, :forward, [5]) }
   expect tracker.faulty_plates(passes: 255) == [5]
+}
+
+test "a wrong fix beside a drift blames no plate, though it's still given" {
+  var tracker = Tracker.new(long_track())
+  for _ in 0..3 {
+    answers = run(edit tracker, span(100, 400), wrong: span(200, 205), hidden: span(206, 235))
+    expect answers[240 - 100] == forward_fix(3_025, misread: 5, hidden: 30, is_firm: false)
+    expect answers.last() == forward_fix(400, misread: 0, hidden: 0, is_firm: true)
+  }
+
+  expect tracker.faulty_plates() == span(200, 204)
 }
 
 type Look = right | wrong | hidden
