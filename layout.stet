@@ -23,6 +23,12 @@ pub spec fn Layout.position_read(self, place: Place, k: Int) -> Int {
   if place.direction is :forward { place.position - age } else { place.position + age }
 }
 
+// Whether a plate is in the window behind a place.
+pub spec fn Layout.is_in_window(self, place: Place, position: Int) -> Bool {
+  oldest = @position_read(place, 0)
+  min(oldest, place.position) <= position <= max(oldest, place.position)
+}
+
 // Whether a place is on the track, with a whole window behind it.
 pub spec fn Layout.has(self, place: Place) -> Bool {
   0 <= place.position < @length and 0 <= @position_read(place, 0) < @length

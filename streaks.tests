@@ -2,7 +2,7 @@ import random
 import ./layout { Direction }
 import ./track { Answer, Fix, Plan, Track }
 import ./tracker { Tracker }
-import ./weather
+import ./weather { UsefulWindow, some_track }
 
 const length = 200
 
@@ -77,6 +77,19 @@ test "a wrong fix beside a drift blames no plate, though it's still given" {
   expect tracker.faulty_plates() == span(200, 204)
 }
 
+test "bent plates beside a drift get no sound plate blamed, wherever they are" {
+  track = long_track()
+  for spot in 100..9_800 by 31 {
+    bent = span(spot, spot + 5)
+    route = span(spot - 100, spot + 200)
+    for way in [route, route.reversed()] {
+      var tracker = Tracker.new(track)
+      _ = run(edit tracker, way, wrong: bent, hidden: span(spot + 6, spot + 35))
+      expect tracker.faulty_plates(passes: 1) == span(spot, spot + 4)
+    }
+  }
+}
+
 type Look = right | wrong | hidden
 type Pass { direction: Direction, looks: [Look; 4] }
 
@@ -99,6 +112,51 @@ test "the report agrees with each plate's history" (passes: [Pass; 7], seed: u64
       }
 
       expect tracker.faulty_plates(count) == expected
+    }
+  }
+}
+
+// The plate that a run's mark is judged against, by the first firm fix that has it in its window.
+fn judged_plate(track: Track, answers: [Answer], step: Int) -> Int? {
+  for age, answer in answers[step..].first_items(track.window()) {
+    :found(fix) = answer else continue
+    if 2 * fix.misread + fix.hidden >= track.distance { continue }
+    return if fix.direction is :forward { fix.position - age } else { fix.position + age }
+  }
+
+  none
+}
+
+// The damage ranges from none to well past the limit, so some fixes are doubtful and some are
+// wrong.
+test "in any weather, the report counts just the marks that a firm fix had in its window" (
+  window: UsefulWindow,
+  seed: u64,
+) {
+  track = some_track(window, 3 * window)
+  plates = span(0, track.length() - 1)
+  var tracker = Tracker.new(track), rng = random.new(seed)
+  var histories = List.filled(plates.size, List<Look>())
+  bent = rng.sample(plates, rng.below(track.distance + 2))
+  for _ in 0..8 {
+    route = span(rng.below(window), plates.size - 1 - rng.below(window))
+    way = if rng.chance(0.5) { route } else { route.reversed() }
+    wrong = bent.filter(_ => rng.chance(0.8))
+    drift = plates[rng.below(plates.size)..].first_items(rng.below(window))
+    snow = rng.float().powi(3)
+    hidden = plates.filter(at => drift.has(at) or rng.chance(snow))
+
+    answers = run(edit tracker, way, wrong, hidden)
+    for step, at in way {
+      if hidden.has(at) { continue }
+      judged = judged_plate(track, answers, step) else continue
+      is_right = (track.plate(at) == track.plate(judged)) != wrong.has(at)
+      histories[judged].push(if is_right { :right } else { :wrong })
+    }
+
+    for count in 1..=3 {
+      expect tracker.faulty_plates(count)
+        == plates.filter(at => histories[at].last_items(count) == List.filled(count, Look.wrong))
     }
   }
 }

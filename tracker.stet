@@ -94,9 +94,9 @@ pub fn Tracker.read(edit self, mark: Mark) -> Answer {
   claim never panics
   claim terminates
 
-  // Each mark is judged once, by the first fix that has it in its window.
+  // Each mark is judged once, by the first firm fix that has it in its window.
   spec waiting = min((old self).unjudged_marks() + 1, (old @track).window())
-  claim if result is :found(fix) {
+  claim if result is :found(fix) and fix.is_firm {
     @unjudged_marks() == 0
       and are_judged(
         @track,
@@ -108,6 +108,21 @@ pub fn Tracker.read(edit self, mark: Mark) -> Answer {
       )
   } else {
     @unjudged_marks() == waiting and @wrong_passes() == (old self).wrong_passes()
+  }
+
+  // No plate is blamed or cleared on a guess: not while the snow could hide all that tells two
+  // places apart, nor, if the misread marks are within the limit, one that wasn't just passed.
+  claim if @track.hidden_in(@marks) >= @track.distance {
+    @wrong_passes() == (old self).wrong_passes()
+  }
+
+  claim every truth: Place {
+    if @track.fits(truth, @marks) {
+      every position, streak in @wrong_passes() {
+        streak == (old self).wrong_passes()[position]
+          or @track.layout().is_in_window(truth, position)
+      }
+    }
   }
 
   @marks = proof_only(@marks + [mark])
