@@ -1,12 +1,7 @@
 # Notes
 
 ## Open questions about the spec
-- **Should a fix in deep snow be trusted?** Here it's given whenever just one place fits, and it
-  judges plates. But on 10,000 plates with a limit of 5, six bent plates beside a drift of 30 gave
-  a wrong place at 97% of the spots tried, and after three passes had sound plates reported at 93%.
-  Answering unknown whenever misread and hidden plates together are over the limit would all but
-  end that, and would lose most fixes once a tenth of the plates are hidden. A middle way is to give
-  those fixes, but judge no plates by them.
+None.
 
 ## Rules that must always hold
 1. A full window whose misread and hidden plates are within the correction limit gives my exact
@@ -17,12 +12,13 @@
 4. The distance that a track reports is the true one, between all its windows in both directions.
 5. I never get a track with less protection than I asked for: one that's too long is refused.
 6. The same plan always gives the same plates, since they're bolted to the ground.
-7. A plate is reported just when it read wrong on several passes in a row, counting the passes on
-   which it was in a window that was found. Snow neither blames a plate nor clears it. This supposes
-   that the places found were right, as they are under rule 2.
-8. Once I've been found, each new mark takes the same small amount of work, however long the track
+7. A plate is reported just when it read wrong on enough passes in a row, counting only the passes
+   on which it was visible in the window of a firm fix. This supposes that the firm fixes were
+   right, as they are under rule 2.
+8. Once I have a firm fix, each new mark takes the same small amount of work, however long the track
    is, for as long as my errors stay within the limit.
 9. On a long track, no drift makes a mark take longer than a look at every plate would.
+10. A fix that isn't firm never changes the report of faulty plates.
 
 ## Other rules
 - A hidden plate counts as one whole error against the correction limit.

@@ -183,6 +183,10 @@ internal inline fn Track.is_certain(self, start: Int, reading: Reading) -> Bool 
       < @distance - @correction_limit()
 }
 
+internal inline fn Track.is_firm(self, start: Int, reading: Reading) -> Bool {
+  2 * @misread_count(start, reading) + reading.hidden_count(@row.window) < @distance
+}
+
 inline fn Track.misread_count(self, start: Int, reading: Reading) -> Int {
   reading.misreads(@row.window_at(start)).count_ones()
 }
@@ -193,14 +197,12 @@ internal inline fn Track.answer(self, fits: Fits, reading: Reading) -> Answer {
     :several => :unknown(:several_fit)
     :only(start) => {
       place = @row.place_after(start)
-      misread = @misread_count(start, reading)
-      hidden = reading.hidden_count(@row.window)
       :found(Fix {
         position: place.position,
         direction: place.direction,
-        misread,
-        hidden,
-        is_firm: 2 * misread + hidden < @distance,
+        misread: @misread_count(start, reading),
+        hidden: reading.hidden_count(@row.window),
+        is_firm: @is_firm(start, reading),
       })
     }
   }

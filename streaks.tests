@@ -90,6 +90,82 @@ test "bent plates beside a drift get no sound plate blamed, wherever they are" {
   }
 }
 
+test "a firm fix beyond the correction limit judges plates" {
+  var tracker = Tracker.new(long_track())
+  answers = run(edit tracker, span(1_000, 1_063), wrong: [1_030], hidden: span(1_000, 1_007))
+  expect answers.last() == forward_fix(1_063, misread: 1, hidden: 8, is_firm: true)
+  expect tracker.faulty_plates(passes: 1) == [1_030]
+}
+
+test "marks wait through a doubtful fix, and the next firm one judges them once" {
+  var tracker = Tracker.new(long_track())
+  answers = run(edit tracker, span(1_000, 1_063), wrong: [1_030], hidden: span(1_000, 1_008))
+  expect answers.last() == forward_fix(1_063, misread: 1, hidden: 9, is_firm: false)
+  expect tracker.faulty_plates(passes: 1).is_empty()
+
+  expect tracker.read(tracker.track.plate(1_064))
+    == forward_fix(1_064, misread: 1, hidden: 8, is_firm: true)
+  expect tracker.faulty_plates(passes: 1) == [1_030] and tracker.faulty_plates(passes: 2).is_empty()
+}
+
+test "a mark that leaves the window before a fix is firm is never judged" {
+  var tracker = Tracker.new(long_track())
+  _ = run(edit tracker, span(1_000, 1_200), wrong: [1_000], hidden: span(1_001, 1_012))
+  expect tracker.faulty_plates(passes: 1).is_empty()
+}
+
+test "a mark that's waiting at a restart is never judged" {
+  var tracker = Tracker.new(long_track())
+  _ = run(edit tracker, span(1_000, 1_063), wrong: [1_030], hidden: span(1_000, 1_008))
+  answers = run(edit tracker, span(1_064, 1_127), wrong: [])
+  expect answers.last() == forward_fix(1_127, misread: 0, hidden: 0, is_firm: true)
+  expect tracker.faulty_plates(passes: 1).is_empty()
+}
+
+test "only a firm fix clears a plate" {
+  var tracker = Tracker.new(long_track())
+  route = span(1_063, 1_000)
+  for _ in 0..3 { _ = run(edit tracker, route, wrong: [1_030]) }
+  expect tracker.faulty_plates() == [1_030]
+
+  doubtful = run(edit tracker, route, wrong: [], hidden: span(1_000, 1_010))
+  expect doubtful.last() is some(:found(fix)) and not fix.is_firm
+  expect tracker.faulty_plates() == [1_030]
+
+  firm = run(edit tracker, route, wrong: [], hidden: span(1_000, 1_009))
+  expect firm.last() is some(:found(fix)) and fix.is_firm
+  expect tracker.faulty_plates().is_empty()
+}
+
+test "a plate is still reported in steady light snow" {
+  var tracker = Tracker.new(long_track())
+  route = span(1_000, 1_300)
+  for _ in 0..3 {
+    _ = run(edit tracker, route, wrong: [1_155], hidden: route.filter(at => at % 10 == 0))
+  }
+
+  expect tracker.faulty_plates() == [1_155]
+}
+
+test "it's the measured distance that lets a fix judge, and not the correction limit" {
+  var tracker = Tracker.new(Track.lay_out(Plan { length: 1_000, protection: 5 }))
+  expect tracker.track.distance == 14 and tracker.track.correction_limit() == 6
+
+  (hidden, is_firm) = each((11, true), (12, false))
+  answers = run(edit tracker, span(500, 563), wrong: [530], hidden: span(500, 499 + hidden))
+  expect answers.last() == forward_fix(563, misread: 1, hidden, is_firm)
+  expect tracker.faulty_plates(passes: 1) == if is_firm { [530] } else { [] }
+}
+
+test "a long damaged stretch is reported by its two ends" {
+  var tracker = Tracker.new(long_track())
+  for _ in 0..3 {
+    _ = run(edit tracker, span(4_800, 5_200), wrong: span(5_000, 5_029))
+  }
+
+  expect tracker.faulty_plates() == span(5_000, 5_004) + span(5_025, 5_029)
+}
+
 type Look = right | wrong | hidden
 type Pass { direction: Direction, looks: [Look; 4] }
 

@@ -23,9 +23,7 @@ pub type Tracker {
   claim @reading.holds(@marks, @track.window())
   claim @marks_wanted == max(@track.window() - @marks.size, 0)
   claim @streaks.lengths().size == @track.length() and @unjudged <= @track.window()
-  claim if @start is some(start) {
-    @track.row.has_window(start) and @unjudged == 0 and @marks_wanted == 0
-  }
+  claim if @start is some(start) { @track.row.has_window(start) and @marks_wanted == 0 }
 
 // Where the last mark put the vehicle, if it's known.
 pub spec fn Tracker.place(self) -> Place? {
@@ -40,7 +38,7 @@ pub spec fn Tracker.expects(self, mark: Mark) -> Bool {
 // On how many passes in a row each plate has read wrong, up to 255.
 pub spec fn Tracker.wrong_passes(self) -> [u8] { @streaks.lengths() }
 
-// How many marks of the window have come since the last fix or restart.
+// How many marks of the window have come since the last firm fix or restart.
 pub spec fn Tracker.unjudged_marks(self) -> Int { @unjudged }
 
 // Whether just the plates of the newest `count` marks were judged, by what the vehicle read at this
@@ -86,10 +84,11 @@ pub fn Tracker.read(edit self, mark: Mark) -> Answer {
   claim @track.is_exact_within_limit(result, @marks) and @track.never_misleads(result, @marks)
   claim (result == :unknown(:several_fit)) == @track.do_several_fit(@marks)
 
-  // While the errors stay within the limit, a mark takes no search and judges only its own plate.
+  // While the errors stay within the limit, a mark takes no search. It judges only its own plate,
+  // unless there are marks to catch up on.
   claim @place() == if result is :found(fix) { some(fix.place()) } else { none }
   claim if (old self).expects(mark) { Track.search never called }
-  claim if (old self).expects(mark) { Streaks.record.calls.size <= 1 }
+  claim Streaks.record.calls.size <= (old self).unjudged_marks() + 1
   claim never allocates
   claim never panics
   claim terminates
@@ -135,17 +134,20 @@ pub fn Tracker.read(edit self, mark: Mark) -> Answer {
     within_limit_is_certain(@track, last.next(), @reading, @marks)
   }
 
-  fits: Fits = if @start is some(last) and @track.is_certain(last + 1, @reading) {
+  // A place that's certain is always firm, so following the vehicle needn't test for that.
+  if @start is some(last) and @track.is_certain(last + 1, @reading) {
     proof certain_is_outcome(@track, last + 1, @reading)
-    :only(last + 1)
-  } else {
-    @track.search(@reading)
+    proof outcome_keeps_promises(@track, :only(last + 1), @reading, @marks)
+    @judge_plates(last + 1)
+    @start = last + 1
+    return @track.answer(:only(last + 1), @reading)
   }
 
+  fits = @track.search(@reading)
   proof outcome_keeps_promises(@track, fits, @reading, @marks)
   @start = none
   if fits is :only(start) {
-    @judge_plates(start)
+    if @track.is_firm(start, @reading) { @judge_plates(start) }
     @start = start
   }
 
@@ -185,7 +187,7 @@ inline fn Tracker.judge_plates(edit self, start: Int) {
 }
 
 // The positions, in order, of the plates that read wrong on each of their last few passes. A pass
-// doesn't count for a plate that was hidden, or wasn't in any window that was found.
+// doesn't count for a plate that was hidden, or wasn't in the window of any firm fix.
 pub fn Tracker.faulty_plates(self, passes: Passes = 3) -> List<Int> {
   claim every position: Int {
     result.has(position) == (@wrong_passes().get(position) is some(streak) and streak >= passes)
@@ -196,8 +198,9 @@ pub fn Tracker.faulty_plates(self, passes: Passes = 3) -> List<Int> {
   @streaks.at_least(passes)
 }
 
-// Forgets the marks that have been read, but not which plates were wrong. Call it whenever the next
-// mark may not be from the next plate along, as when the vehicle turns back or its sensor was off.
+// Forgets the marks that have been read, even those still waiting to be judged, but not which
+// plates were wrong. Call it whenever the next mark may not be from the next plate along, as when
+// the vehicle turns back or its sensor was off.
 pub fn Tracker.restart(edit self) {
   claim identical(@track, old @track) and @marks.is_empty()
   claim @wrong_passes() == (old self).wrong_passes() and @unjudged_marks() == 0
