@@ -23,8 +23,8 @@ fn main() {
   for position in reverse 4_936..5_001 {
     mark = if position == 4_970 { Mark.hidden } else { track.plate(position) }
     match tracker.read(mark) {
-      :found(fix) => Console.print("at {fix.position}, going {fix.direction}")
-      :unknown(_) => {}
+      :found(fix) if fix.is_firm => Console.print("at {fix.position}, going {fix.direction}")
+      :found(_) | :unknown(_) => {}
     }
   }
 }
@@ -46,22 +46,39 @@ the next few marks look like misread plates, and can give a wrong position and b
 | `track.locate(marks)` | Looks up the last window of these marks, oldest first. |
 | `tracker.read(mark)` | Takes one more mark, and gives the same answer as `locate`, usually without a search. |
 | `tracker.restart()` | Forgets the marks, but not the faulty plates. |
-| `tracker.faulty_plates(passes: 3)` | The plates that read wrong on that many passes in a row, from 1 to 255. |
+| `tracker.faulty_plates(passes: 3)` | The plates that read wrong on that many passes in a row, from 1 to 255. Only firm fixes count. |
 
 An answer is `:found(fix)`, with the `position` of the plate just read, the `direction`, counts of
 the `misread` and `hidden` marks, and `is_firm`. Or it's `:unknown` with a reason: `:too_few_marks`,
 `:nothing_fits` or `:several_fit`.
 
-A fix is *firm* when twice its misread marks, plus its hidden marks, come to less than
-`track.distance`. Every fix within the correction limit is firm, and so are many in light snow.
-
-**With more misread plates than the limit a fix can be wrong, and in deep snow that's common.** With
-one too many and about half of the window hidden, a third of readings can give another place,
-anywhere on the track. A cautious caller uses a fix only if `misread + hidden` is within the limit.
-`faulty_plates` trusts every fix, so it can then list sound plates, even ones that weren't passed.
-
 demo/main.stet drives a railcar through a winter's weather. Build it with
 `stet build demo/main.stet -o tmp/demo`, and run `tmp/demo`.
+
+## Which fixes to act on
+
+**Act on a fix only if `fix.is_firm`.** A fix is *firm* when twice its misread marks, plus its
+hidden marks, come to less than `track.distance`. Every fix within the correction limit is firm, and
+so are many in light snow.
+
+Treat any other fix as a hint. It's right if the misread plates are within the limit, but with one
+too many and about half of the window hidden, a third of readings can give another place, anywhere
+on the track.
+
+**Even a firm fix can be wrong when more plates than the limit are misread.** That's far rarer, but
+the report can then list sound plates, even ones that weren't passed.
+
+## The report of faulty plates
+
+Only a firm fix blames a plate or clears one. Each mark is judged once, by the first firm fix that
+has it in its window. A mark that leaves the window first is never judged, and nor is one that's
+waiting at a restart. So a plate that isn't on the report may still be faulty:
+
+- **The report learns next to nothing in steady deep snow,** where few fixes are firm. On 10,000
+  plates with a limit of 5, three passes reported 72% of the bent plates with a tenth of the marks
+  hidden, 3% with a fifth hidden, and none with 30% hidden. A mended plate stays listed meanwhile.
+- **A long damaged stretch may be reported by its two ends alone,** since no place fits in the
+  middle of it. With a limit of 5, 30 bad plates in a row are reported as their first 5 and last 5.
 
 ## Sizes and speed
 
@@ -80,9 +97,12 @@ bench/main.stet measured these times on an EPYC. Laying out uses its four cores.
 | 50,000,000, 1 | 7 s | 0.7 µs | 8 ns | 0.8 µs | 15 µs | 0.7 ms |
 
 `read` searches the index whenever the errors in its window leave room for a second place, which is
-why snow slows it. A track keeps 8 to 16 bytes for each plate, and a tracker 1. Laying out peaks at
-25 to 45 on four cores. The largest that has been run is 200 million plates, in 140 s and 7 GB. A
-plan isn't refused for needing more memory than there is.
+why snow slows it. A firm fix also takes a little longer when it has waiting marks to judge, up to a
+window of them.
+
+A track keeps 8 to 16 bytes for each plate, and a tracker 1. Laying out peaks at 25 to 45 on four
+cores. The largest that has been run is 200 million plates, in 140 s and 7 GB. A plan isn't refused
+for needing more memory than there is.
 
 Those times suppose that the plates look random. A register of your own that makes every third plate
 the same took 80 s to lay out 2 million plates.
@@ -103,27 +123,32 @@ Proved of `lay_out`:
 
 Proved of `locate`, and of `read` for the marks since the last restart:
 - A full window with no more misread and hidden marks than the limit gives the exact position and
-  direction.
+  direction, and that fix is firm.
 - However many marks are hidden, no wrong place is given while the misread ones are within the
   limit.
 - The answer is a fix just when one place fits, with the right counts of misread and hidden marks.
   It's `:several_fit` just when more do, and `:nothing_fits` just when none fits a full window. So
   `read` and `locate` always agree.
+- A fix is firm just when twice its misread marks, plus its hidden ones, are less than the distance.
 
 Proved of the tracker:
-- After a fix, a mark that leaves the next place along within the limit takes no search, and judges
-  only its own plate. No mark allocates.
-- A mark is judged once, by the first fix that has it in its window, against the plate where that
-  fix puts it. A wrong reading lengthens that plate's run, a right one ends it, and a hidden mark,
-  an unknown answer or a restart changes no run. The report lists just the plates whose runs are
-  long enough, in order.
+- After a fix, a mark that leaves the next place along within the limit takes no search. After a
+  firm fix, the next mark judges at most its own plate. No mark allocates.
+- A mark is judged once, by the first firm fix that has it in its window, against the plate where
+  that fix puts it. A wrong reading lengthens that plate's run, and a right one ends it. The report
+  lists just the plates whose runs are long enough, in order.
+- A hidden mark, a fix that isn't firm, an unknown answer or a restart changes no run, and a restart
+  drops the marks that were waiting.
+- No plate is blamed or cleared while the window has as many hidden marks as the distance. While the
+  misread marks are within the limit, none is unless it's in the window that was just passed.
 
 `lay_out`, `locate` and `read` are also proved to end, and never to panic.
 
 Where the proofs stop:
 - They can't know where the vehicle is. "Exact" and "wrong" suppose that the window's marks came
-  from plates in a row, which is why the caller has to restart after a turn or a missed plate. A fix
-  with more misread marks than the limit can be wrong, and then the wrong plates are judged.
+  from plates in a row, which is why the caller has to restart after a turn or a missed plate. With
+  more misread marks than the limit a fix can be wrong, and if it's firm, the wrong plates are
+  judged.
 - They don't cover running out of memory, or how long anything takes.
 
 Checked at run time: that a position given to `plate` is on the track, and that a window, a
@@ -140,3 +165,4 @@ Only tested:
 
 The tests also compare the answers with plain versions that look at every window and every pair.
 test/snow.stet does that for readings in snow, on tracks of up to 1,100,000 plates.
+streaks.tests works out the report mark by mark, for runs in any weather.
