@@ -33,6 +33,7 @@ None.
   plates, so that the index can use 32-bit offsets.
 - Less than a full window is always unknown, even if only one place would fit it.
 - The track has two ends, and isn't a loop.
-- One right reading takes a plate off the report, so one that's only sometimes wrong comes and goes.
+- One right reading in the window of a firm fix takes a plate off the report, so one that's only
+  sometimes wrong comes and goes.
 - Asking for a plate that's off the track, or giving a window, a protection or a count of passes
   that's outside its type, is the caller's mistake, and panics.
