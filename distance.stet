@@ -132,6 +132,7 @@ fn sort_by_mask(row: Row, mask: u64) -> Buckets {
   for leg in 0..2 {
     spec done = leg * row.length
 
+    // So far, each bucket has counted its windows from the earlier legs.
     invariant every bucket, end in ends { end == tally(keys, bucket, done) }
 
     first = leg * row.length
