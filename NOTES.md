@@ -5,7 +5,7 @@ None.
 
 ## Rules that must always hold
 1. A full window whose misread and hidden plates are within the correction limit gives my exact
-   position and direction, and that fix is firm.
+   position and direction, and that fix is firm, however often I turned inside it.
 2. However much snow there is, I'm never given a wrong place while the misread plates are within
    the limit.
 3. When more than one place fits what I read, or none does, I'm told that it's unknown.
@@ -16,16 +16,32 @@ None.
    on which it was visible in the window of a firm fix. This supposes that the firm fixes were
    right, as they are under rule 2.
 8. Once I have a firm fix, each new mark takes the same small amount of work, however long the track
-   is, for as long as my errors stay within the limit.
+   is, for as long as my errors stay within the limit. That goes for the marks after a turn too.
 9. On a long track, no drift makes a mark take longer than a look at every plate would.
 10. A fix that isn't firm never changes the report of faulty plates.
+11. Once I've had a firm fix, I always have a reckoned place, and it's exact, through any snow and
+    any number of turns. This supposes that I tell of every turn, miss no plate, don't restart, and
+    that no window from that fix on has more misread marks than the limit.
+12. The reckoned place changes no answer, and never blames or clears a plate.
+13. A run with no turns gets the answers that `locate` gives for its marks, and the report of rule 7.
+14. A turn, or asking for the reckoned place, takes the same small amount of work on any track.
 
 ## Other rules
 - A hidden plate counts as one whole error against the correction limit.
 - A place fits when the window's visible marks differ from it in no more than that limit. If two
   fit, the answer is unknown even when one is nearer, or the vehicle knew where it was a mark ago.
 - "Repeatedly" is three passes in a row, unless the caller gives a number.
-- For now, the caller restarts after a turn or a missed plate.
+- The caller tells of each turn, and restarts if it may have missed a turn or a plate.
+- After a turn, the next mark is from the plate just read. Two turns with no mark between them
+  cancel, and a turn before the first mark changes nothing.
+- The window is the different plates read most recently since the last restart, each with its newest
+  mark, even a hidden one. A fix gives the plate just read, and the way the vehicle is going now.
+- Each crossing of a plate is a pass. Marks go on waiting to be judged through a turn, but one that's
+  replaced by a newer mark first is never judged.
+- Only a firm fix sets the reckoned place, with a count of 0. Each later mark carries it to that
+  mark's plate, and a turn reverses just its direction.
+- The reckoned place is dropped at a restart, when it would leave the track, and as soon as it
+  doesn't fit. Then there's none until the next firm fix.
 - A long damaged stretch may be reported by its two ends alone.
 - A patterned register of one's own may be slow to lay out, and a plan isn't refused for its memory.
 - "Too long" means too long for the registers that were tried. Another register may go further.
