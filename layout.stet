@@ -14,6 +14,18 @@ pub spec fn Place.next(self) -> Place {
   Place { ..self, position: @position + if @direction is :forward { 1 } else { -1 } }
 }
 
+// This many plates further on.
+pub spec fn Place.further(self, count: Int) -> Place {
+  require Int.min_value() + count <= @position <= Int.max_value() - count, count >= 0
+
+  Place { ..self, position: @position + if @direction is :forward { count } else { -count } }
+}
+
+// The same plate, going the other way.
+pub spec fn Place.turned(self) -> Place {
+  Place { ..self, direction: if @direction is :forward { :backward } else { :forward } }
+}
+
 // The first `length` plates from a register, to be read `window` at a time.
 pub spec data Layout { register: Register, length: Int, window: Int }
 

@@ -191,12 +191,13 @@ inline fn Track.misread_count(self, start: Int, reading: Reading) -> Int {
   reading.misreads(@row.window_at(start)).count_ones()
 }
 
-internal inline fn Track.answer(self, fits: Fits, reading: Reading) -> Answer {
+// `ahead` counts the plates of the window that a vehicle has yet to cross again after a turn.
+internal inline fn Track.answer(self, fits: Fits, reading: Reading, ahead: Size = 0) -> Answer {
   match fits {
     :no_place => :unknown(:nothing_fits)
     :several => :unknown(:several_fit)
     :only(start) => {
-      place = @row.place_after(start)
+      place = @row.place_at(start + @window() - 1 - ahead)
       :found(Fix {
         position: place.position,
         direction: place.direction,

@@ -34,6 +34,14 @@ pub spec fn Track.is_firm_at(self, place: Place, marks: [Mark]) -> Bool {
 
 pub spec fn Fix.place(self) -> Place { Place { position: @position, direction: @direction } }
 
+// The same answer, with any fix moved this many plates further on.
+pub spec fn Answer.further(self, count: Int) -> Answer {
+  require 0 <= count <= 64, if self is :found(fix) { 0 <= fix.position < max_length }
+
+  :found(fix) = self else return self
+  :found(Fix { ..fix, position: fix.place().further(count).position })
+}
+
 // Whether this is the answer that a look at every place would give.
 pub spec fn Track.is_answer(self, answer: Answer, marks: [Mark]) -> Bool {
   opaque

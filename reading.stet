@@ -39,6 +39,33 @@ internal inline fn Reading.push(edit self, mark: Mark, window: Window) {
   @seen = (@seen <<% 1) | (u64(Int(mark is not :hidden)) << (64 - window))
 }
 
+// Gives a plate that's already in the window a newer mark.
+internal inline fn Reading.replace(edit self, at: Int, mark: Mark, window: Window) {
+  require 0 <= at < window
+  claim if (old self).is_tidy(window) { @is_tidy(window) }
+  claim every k in 0..window {
+    has_mark(@longs, k) == (if k == at { mark is :long } else { has_mark(old @longs, k) })
+      and has_mark(@seen, k) == (if k == at { mark is not :hidden } else { has_mark(old @seen, k) })
+  }
+
+  bit = u64(1) << (63 - at)
+  @longs = (@longs & ~bit) | (u64(Int(mark is :long)) << (63 - at))
+  @seen = (@seen & ~bit) | (u64(Int(mark is not :hidden)) << (63 - at))
+}
+
+// Puts the last `count` marks in the opposite order, and drops any others.
+internal inline fn Reading.reverse(edit self, count: Window, window: Window) {
+  require count <= window
+  claim if (old self).is_tidy(window) { @is_tidy(window) }
+  claim every k in window - count..window {
+    has_mark(@longs, k) == has_mark(old @longs, 2 * window - count - 1 - k)
+      and has_mark(@seen, k) == has_mark(old @seen, 2 * window - count - 1 - k)
+  }
+
+  @longs = (@longs <<% (window - count)).reverse_bits() <<% (64 - window)
+  @seen = (@seen <<% (window - count)).reverse_bits() <<% (64 - window)
+}
+
 internal inline fn Reading.hidden_count(self, window: Window) -> Int { window - @seen.count_ones() }
 
 // The marks that were misread, if these were the plates.

@@ -124,6 +124,13 @@ internal fn Row.place_after(self, start: Int) -> Place {
   @place_at(start + @window - 1)
 }
 
+// The start of the window that has the same plates, read the other way.
+internal inline fn Row.opposite(self, start: Int) -> Int {
+  require @has_window(start)
+
+  @trip_size() - @window - start
+}
+
 // The reverse of `place_after`.
 internal spec fn Row.start_of(self, place: Place) -> Int {
   first = @layout().position_read(place, 0)

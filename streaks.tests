@@ -2,27 +2,16 @@ import random
 import ./layout { Direction }
 import ./track { Answer, Fix, Plan, Track }
 import ./tracker { Tracker }
-import ./weather { UsefulWindow, some_track }
+import ./weather { UsefulWindow, long_track, read_route, some_track, span }
 
 const length = 200
 
 fn new_tracker() -> Tracker { Tracker.new(Track.lay_out(Plan { length, protection: 4 })) }
 
-// Its distance is 11.
-fn long_track() -> Track { Track.lay_out(Plan { length: 10_000, protection: 5 }) }
-
-// The positions from one plate to another, either way, including both.
-fn span(first: Int, last: Int) -> List<Int> {
-  List.filled_by((last - first).abs() + 1, k => if first <= last { first + k } else { first - k })
-}
-
 // Reads these plates after a restart, and returns the answer at each.
 fn run(edit tracker: Tracker, route: [Int], wrong: [Int], hidden: [Int] = []) -> List<Answer> {
   tracker.restart()
-  route.map(at => {
-    is_long = (tracker.track.plate(at) is :long) != wrong.has(at)
-    tracker.read(if hidden.has(at) { :hidden } else { weather.mark(is_long) })
-  })
+  read_route(edit tracker, route, wrong, hidden)
 }
 
 // Drives the whole track after a restart.

@@ -3,64 +3,105 @@ import ./bits { has_mark }
 import ./layout { Place }
 import ./reading { Mark, Reading }
 import ./streaks { Passes, Streaks, next_streak }
+import ./stretch { Stretch }
 import ./track {
   Answer, Fits, Track, certain_is_outcome, misreads_are_wrong_marks, outcome_keeps_promises,
   within_limit_is_certain,
 }
 
-// `marks_wanted` counts down to a full window, and `start` is where the last window was found.
-// `unjudged` counts the newest marks of the window, which haven't yet been matched to their plates.
-// `marks` has every mark since the last restart, but only for the claims, and takes no memory.
+// `reading` has the window's marks, in the order of a vehicle that drove straight through it the
+// way that this one is going. So its last plate, the *front*, is ahead of one that has turned back.
+// `in_window` is the window's plates, and `unjudged` those whose marks are waiting for a firm fix.
+// `start` is where the window was last found. If `has_turned`, the next plate is the one just read.
+// `marks` ends with the marks of `reading`, but is only for the claims, and takes no memory.
 pub type Tracker {
   pub readonly track: Track,
   pub readonly marks: ProofOnly<List<Mark>> = proof_only([]),
+  pub readonly has_turned: Bool = false,
   reading: Reading = Reading {},
-  marks_wanted: Size,
+  in_window: Stretch = Stretch {},
+  unjudged: Stretch = Stretch {},
   start: Int? = none,
-  unjudged: Size = 0,
   streaks: Streaks,
 }
   claim @reading.holds(@marks, @track.window())
-  claim @marks_wanted == max(@track.window() - @marks.size, 0)
-  claim @streaks.lengths().size == @track.length() and @unjudged <= @track.window()
-  claim if @start is some(start) { @track.row.has_window(start) and @marks_wanted == 0 }
+  claim @in_window.behind + @in_window.ahead == min(@marks.size, @track.window())
+  claim if @has_turned { @in_window.ahead > 0 } else { @in_window.behind > 0 or @marks.is_empty() }
+  claim @unjudged.behind <= @in_window.behind and @unjudged.ahead <= @in_window.ahead
+  claim @streaks.lengths().size == @track.length()
+  claim if @start is some(start) {
+    @track.row.has_window(start) and @marks.size >= @track.window()
+  }
 
-// Where the last mark put the vehicle, if it's known.
+// How many plates of the window are ahead of the vehicle. It's 0 on a run with no turns.
+pub spec fn Tracker.ahead(self) -> Int { @in_window.ahead }
+
+// What `marks` will be after this one, which replaces any that its plate has in the window.
+pub spec fn Tracker.marks_after(self, mark: Mark) -> [Mark] {
+  at = @marks.size - @ahead()
+  if @ahead() == 0 { @marks + [mark] } else { @marks[..at] + [mark] + @marks[at + 1..] }
+}
+
+// The plate just read and the way that the vehicle is going, if the last mark gave a fix.
 pub spec fn Tracker.place(self) -> Place? {
-  if @start is some(start) { @track.row.place_after(start) } else { none }
+  start = try @start
+  @track.row.place_at(start + @in_window.behind - Int(not @has_turned))
+}
+
+// Where the next mark will leave the vehicle, if it's at this place now.
+pub spec fn Tracker.next_place(self, place: Place) -> Place {
+  require 0 <= place.position < @track.length()
+
+  if @has_turned { place } else { place.next() }
 }
 
 // Whether the vehicle's place is known, and this mark leaves the next place along within the limit.
 pub spec fn Tracker.expects(self, mark: Mark) -> Bool {
-  @place() is some(last) and @track.is_within_limit(last.next(), @marks + [mark])
+  last = @place() else return false
+  @track.is_within_limit(@next_place(last).further(max(@ahead() - 1, 0)), @marks_after(mark))
 }
 
 // On how many passes in a row each plate has read wrong, up to 255.
 pub spec fn Tracker.wrong_passes(self) -> [u8] { @streaks.lengths() }
 
 // How many marks of the window have come since the last firm fix or restart.
-pub spec fn Tracker.unjudged_marks(self) -> Int { @unjudged }
+pub spec fn Tracker.unjudged_marks(self) -> Int { @unjudged.behind + @unjudged.ahead }
 
-// Whether just the plates of the newest `count` marks were judged, by what the vehicle read at this
-// place. A wrong reading lengthens a plate's streak, a right one ends it, and snow leaves it alone.
+// Whether a mark of the window is one of those, where 0 is the furthest from the front.
+pub spec fn Tracker.is_waiting(self, k: Int) -> Bool {
+  -@unjudged.behind <= k - (@track.window() - @ahead()) < @unjudged.ahead
+}
+
+// Whether a mark of the window will be waiting once the next has come, if that gives no firm fix.
+pub spec fn Tracker.is_due(self, k: Int) -> Bool {
+  0 <= k
+    and if @ahead() == 0 {
+      k == @track.window() - 1 or @is_waiting(k + 1)
+    } else {
+      k == @track.window() - @ahead() or @is_waiting(k)
+    }
+}
+
+// Whether just the plates of the marks that were due were judged, by a window with this front. A
+// wrong reading lengthens a plate's streak, a right one ends it, and snow leaves it alone.
 pub spec fn are_judged(
   track: Track,
-  place: Place,
+  front: Place,
   marks: [Mark],
-  count: Int,
+  is_due: fn(Int) -> Bool,
   before: [u8],
   after: [u8],
 ) -> Bool {
   after.size == before.size and every position, streak in after {
-    age = if place.direction is :forward {
-      place.position - position
+    to_front = if front.direction is :forward {
+      front.position - position
     } else {
-      position - place.position
+      position - front.position
     }
 
-    k = track.window() - 1 - age
-    if 0 <= age < count and not track.is_hidden(marks, k) {
-      streak == next_streak(before[position], track.is_misread(place, marks, k))
+    k = track.window() - 1 - to_front
+    if is_due(k) and not track.is_hidden(marks, k) {
+      streak == next_streak(before[position], track.is_misread(front, marks, k))
     } else {
       streak == before[position]
     }
@@ -72,16 +113,23 @@ pub fn Tracker.new(take track: Track) -> Tracker {
   claim identical(result.track, track) and result.marks.is_empty()
   claim result.wrong_passes() == repeated_byte(0, track.length()) and result.unjudged_marks() == 0
 
-  Tracker { marks_wanted: track.window(), streaks: Streaks.new(track.length()), track }
+  Tracker { streaks: Streaks.new(track.length()), track }
 }
 
-// Takes the next plate's mark, and gives the answer that `locate` would for the marks since the
-// last restart. It only searches the index if the next place along isn't certain.
+// Takes the next plate's mark, and says where the vehicle is. On a run with no turns, that's the
+// answer that `locate` would give for the marks since the last restart. It only searches the index
+// if the next place along isn't certain.
 pub fn Tracker.read(edit self, mark: Mark) -> Answer {
-  claim identical(@track, old @track) and @marks == old @marks + [mark]
-  claim @track.is_plausible(result)
-  claim @track.is_answer(result, @marks)
-  claim @track.is_exact_within_limit(result, @marks) and @track.never_misleads(result, @marks)
+  spec ahead = max((old self).ahead() - 1, 0)
+  claim identical(@track, old @track) and @marks == (old self).marks_after(mark)
+  claim @ahead() == ahead and not @has_turned
+  claim if result is :found(fix) { 0 <= fix.position < @track.length() }
+
+  // The answer is the one that `locate` gives for the window, moved back from its front.
+  spec at_front = result.further(ahead)
+  claim @track.is_plausible(at_front)
+  claim @track.is_answer(at_front, @marks)
+  claim @track.is_exact_within_limit(at_front, @marks) and @track.never_misleads(at_front, @marks)
   claim (result == :unknown(:several_fit)) == @track.do_several_fit(@marks)
 
   // While the errors stay within the limit, a mark takes no search. It judges only its own plate,
@@ -94,19 +142,20 @@ pub fn Tracker.read(edit self, mark: Mark) -> Answer {
   claim terminates
 
   // Each mark is judged once, by the first firm fix that has it in its window.
-  spec waiting = min((old self).unjudged_marks() + 1, (old @track).window())
-  claim if result is :found(fix) and fix.is_firm {
+  claim if at_front is :found(fix) and fix.is_firm {
     @unjudged_marks() == 0
       and are_judged(
         @track,
         fix.place(),
         @marks,
-        waiting,
+        k => (old self).is_due(k),
         (old self).wrong_passes(),
         @wrong_passes(),
       )
   } else {
-    @unjudged_marks() == waiting and @wrong_passes() == (old self).wrong_passes()
+    @wrong_passes() == (old self).wrong_passes()
+      and @unjudged_marks() <= (old self).unjudged_marks() + 1
+      and every k: Int { @is_waiting(k) == (old self).is_due(k) }
   }
 
   // No plate is blamed or cleared on a guess: not while the snow could hide all that tells two
@@ -124,23 +173,34 @@ pub fn Tracker.read(edit self, mark: Mark) -> Answer {
     }
   }
 
-  @marks = proof_only(@marks + [mark])
-  @reading.push(mark, @track.window())
-  if @unjudged < @track.window() { @unjudged += 1 }
-  if @marks_wanted > 0 { @marks_wanted -= 1 }
-  if @marks_wanted > 0 { return :unknown(:too_few_marks) }
-
-  proof if (old self).expects(mark) and (old self).place() is some(last) {
-    within_limit_is_certain(@track, last.next(), @reading, @marks)
+  window = @track.window()
+  is_new_plate = @in_window.ahead == 0
+  @marks = proof_only((old self).marks_after(mark))
+  if is_new_plate {
+    @reading.push(mark, window)
+  } else {
+    @reading.replace(window - @in_window.ahead, mark, window)
   }
 
+  @in_window.cross(window)
+  @unjudged.cross(window)
+  @has_turned = false
+  if @in_window.size() < window { return :unknown(:too_few_marks) }
+
   // A place that's certain is always firm, so following the vehicle needn't test for that.
-  if @start is some(last) and @track.is_certain(last + 1, @reading) {
-    proof certain_is_outcome(@track, last + 1, @reading)
-    proof outcome_keeps_promises(@track, :only(last + 1), @reading, @marks)
-    @judge_plates(last + 1)
-    @start = last + 1
-    return @track.answer(:only(last + 1), @reading)
+  if @start is some(last) {
+    next = last + Int(is_new_plate)
+    proof if (old self).expects(mark) {
+      within_limit_is_certain(@track, @track.row.place_after(next), @reading, @marks)
+    }
+
+    if @track.is_certain(next, @reading) {
+      proof certain_is_outcome(@track, next, @reading)
+      proof outcome_keeps_promises(@track, :only(next), @reading, @marks)
+      @judge_plates(next)
+      @start = next
+      return @track.answer(:only(next), @reading, @in_window.ahead)
+    }
   }
 
   fits = @track.search(@reading)
@@ -151,26 +211,34 @@ pub fn Tracker.read(edit self, mark: Mark) -> Answer {
     @start = start
   }
 
-  @track.answer(fits, @reading)
+  @track.answer(fits, @reading, @in_window.ahead)
 }
 
 // A plate stays in the window for many marks, but is judged only once for each pass.
 inline fn Tracker.judge_plates(edit self, start: Int) {
   proved require @track.row.has_window(start) and @marks.size >= @track.window()
-  spec place = (old @track).row.place_after(start)
-  claim identical(self, Tracker { ..old self, unjudged: 0, streaks: @streaks })
-  claim are_judged(@track, place, @marks, old @unjudged, (old self).wrong_passes(), @wrong_passes())
+  spec front = (old @track).row.place_after(start)
+  claim identical(self, Tracker { ..old self, unjudged: Stretch {}, streaks: @streaks })
+  claim are_judged(
+    @track,
+    front,
+    @marks,
+    k => (old self).is_waiting(k),
+    (old self).wrong_passes(),
+    @wrong_passes(),
+  )
 
   misreads = @reading.misreads(@track.row.window_at(start))
   proof misreads_are_wrong_marks(@track, start, @reading, @marks)
-  for mark in @track.window() - @unjudged..@track.window() {
+  first = @in_window.behind - @unjudged.behind
+  for mark in first..@in_window.behind + @unjudged.ahead {
     invariant @streaks.lengths().size == @track.length()
     invariant every position, streak in @streaks.lengths() {
-      k = (if place.direction is :forward { position } else { 2 * @track.length() - 1 - position })
+      k = (if front.direction is :forward { position } else { 2 * @track.length() - 1 - position })
         - start
-      if @track.window() - @unjudged <= k < mark and not @track.is_hidden(@marks, k) {
+      if first <= k < mark and not @track.is_hidden(@marks, k) {
         streak
-          == next_streak((old self).wrong_passes()[position], @track.is_misread(place, @marks, k))
+          == next_streak((old self).wrong_passes()[position], @track.is_misread(front, @marks, k))
       } else {
         streak == (old self).wrong_passes()[position]
       }
@@ -183,7 +251,35 @@ inline fn Tracker.judge_plates(edit self, start: Int) {
     @streaks.record(@track.row.place_at(start + mark).position, (misreads & bit) != 0)
   }
 
-  @unjudged = 0
+  @unjudged = Stretch {}
+}
+
+// Tells the tracker that the vehicle has turned back, so that the next mark is from the plate just
+// read, crossed the other way. A second turn before that mark cancels this one.
+pub fn Tracker.turn_back(edit self) {
+  spec size = min((old @marks).size, (old @track).window())
+  claim identical(@track, old @track) and @wrong_passes() == (old self).wrong_passes()
+  claim @marks == (old @marks)[(old @marks).size - size..].reversed()
+  claim @ahead() == size - (old self).ahead() and @has_turned == (size > 0 and not old @has_turned)
+  claim @place() == if (old self).place() is some(place) { some(place.turned()) } else { none }
+  claim if size == 0 { identical(self, old self) }
+  claim never allocates
+  claim never panics
+  claim terminates
+
+  // The same marks are waiting, though they're now counted from the other end.
+  claim @unjudged_marks() == (old self).unjudged_marks()
+  claim every k: Int {
+    @is_waiting(k) == (old self).is_waiting(2 * @track.window() - size - 1 - k)
+  }
+
+  if @in_window.size() == 0 { return }
+  @marks = proof_only(@marks[@marks.size - size..].reversed())
+  @reading.reverse(@in_window.size(), @track.window())
+  @in_window.turn_back()
+  @unjudged.turn_back()
+  @has_turned = not @has_turned
+  if @start is some(start) { @start = @track.row.opposite(start) }
 }
 
 // The positions, in order, of the plates that read wrong on each of their last few passes. A pass
@@ -199,14 +295,15 @@ pub fn Tracker.faulty_plates(self, passes: Passes = 3) -> List<Int> {
 }
 
 // Forgets the marks that have been read, even those still waiting to be judged, but not which
-// plates were wrong. Call it whenever the next mark may not be from the next plate along, as when
-// the vehicle turns back or its sensor was off.
+// plates were wrong. Call it whenever the vehicle may have missed a plate, as when its sensor was
+// off, or may have turned without `turn_back` being called.
 pub fn Tracker.restart(edit self) {
   claim identical(@track, old @track) and @marks.is_empty()
   claim @wrong_passes() == (old self).wrong_passes() and @unjudged_marks() == 0
 
   @marks = proof_only([])
-  @marks_wanted = @track.window()
+  @has_turned = false
+  @in_window = Stretch {}
+  @unjudged = Stretch {}
   @start = none
-  @unjudged = 0
 }

@@ -3,7 +3,8 @@ import random
 import ./plain
 import ./reading { Mark }
 import ./row { Window }
-import ./track { Plan, Track }
+import ./track { Answer, Plan, Track }
+import ./tracker { Tracker }
 
 // A window of one mark is its own reverse, so no track has one.
 pub type UsefulWindow = Int where 2 <= it <= 64
@@ -15,6 +16,9 @@ pub fn some_track(window: Window, length: Int) -> Track {
     Track.lay_out(Plan { length: longest, protection: 0, window })
   }
 }
+
+// Its distance is 11.
+pub fn long_track() -> Track { Track.lay_out(Plan { length: 10_000, protection: 5 }) }
 
 pub fn views_of(track: Track) -> List<plain.View> {
   plain.views(plain.plates(track.register, track.length()), track.window())
@@ -32,4 +36,22 @@ pub fn damaged(plates: [Bool], misread: Int, hidden: Int, edit rng: random.Rng) 
   }
 
   marks
+}
+
+// The positions from one plate to another, either way, including both.
+pub fn span(first: Int, last: Int) -> List<Int> {
+  List.filled_by((last - first).abs() + 1, k => if first <= last { first + k } else { first - k })
+}
+
+// Reads these plates, and returns the answer at each.
+pub fn read_route(
+  edit tracker: Tracker,
+  route: [Int],
+  wrong: [Int] = [],
+  hidden: [Int] = [],
+) -> List<Answer> {
+  route.map(at => {
+    is_long = (tracker.track.plate(at) is :long) != wrong.has(at)
+    tracker.read(if hidden.has(at) { :hidden } else { mark(is_long) })
+  })
 }

@@ -1,0 +1,17 @@
+// A vehicle can't skip a plate, so however it turns, the plates that it has read most recently are
+// all in a row around it.
+import ./row { Window }
+
+// Plates in a row, counted each way from the vehicle, which stands between two of them. It has only
+// read plates that are ahead of it if it has turned back.
+internal data Stretch { behind: Size = 0, ahead: Size = 0 }
+
+internal inline fn Stretch.size(self) -> Int { @behind + @ahead }
+
+// Crosses the next plate. If that makes more than a window, the one furthest behind is dropped.
+internal inline fn Stretch.cross(edit self, window: Window) {
+  if @ahead > 0 { @ahead -= 1 }
+  if @behind < window { @behind += 1 }
+}
+
+internal inline fn Stretch.turn_back(edit self) { swap(edit @behind, edit @ahead) }
