@@ -2,7 +2,7 @@
 // keep a Bool for each plate, true if it's long, and call none of the package's functions.
 import ./reading { Mark }
 import ./register { Register }
-import ./layout { Place }
+import ./layout { Direction, Place }
 import ./track { Answer, Fix }
 
 pub fn plates(register: Register, length: Int) -> List<Bool> {
@@ -76,5 +76,99 @@ pub fn locate(all: [View], track_distance: Int, marks: [Mark]) -> Answer {
     [] => :unknown(:nothing_fits)
     [fix] => :found(fix)
     else => :unknown(:several_fit)
+  }
+}
+
+// One reading of a plate. Plates are numbered from the first that was read, the way it was crossed.
+data Crossing { plate: Int, mark: Mark, is_judged: Bool = false }
+
+// A tracker that keeps every crossing since its last restart, and works the window out afresh.
+// `histories` has each plate's judged readings, true if they were wrong.
+pub type Tracker {
+  row: List<Bool>,
+  all: List<View>,
+  window: Int,
+  track_distance: Int,
+  histories: List<List<Bool>>,
+  crossings: List<Crossing> = [],
+  step: Int = 1,
+  turns_since_mark: Int = 0,
+}
+
+pub fn Tracker.new(take row: List<Bool>, window: Int) -> Tracker {
+  Tracker {
+    all: views(row, window),
+    track_distance: distance(row, window),
+    histories: List.filled(row.size, List<Bool>()),
+    window,
+    row,
+  }
+}
+
+pub fn Tracker.restart(edit self) { @crossings.clear() }
+
+pub fn Tracker.turn_back(edit self) {
+  @step = -@step
+  @turns_since_mark += 1
+}
+
+pub fn Tracker.read(edit self, mark: Mark) -> Answer {
+  moved = if @turns_since_mark % 2 == 1 { 0 } else { 1 }
+  plate = (@crossings.last()?.plate else 0) + moved * @step
+  @crossings.push(Crossing { plate, mark })
+  @turns_since_mark = 0
+
+  newest = @newest_crossings()
+  if newest.size < @window { return :unknown(:too_few_marks) }
+  answer = locate(@all, @track_distance, newest.map(at => @crossings[at].mark))
+  :found(front) = answer else return answer
+
+  to_front = (@crossings[newest[@window - 1]].plate - plate).abs()
+  fix = Fix { ..front, position: front.position - to_front * step_of(front.direction) }
+  if fix.is_firm {
+    @judge(newest, Place { position: fix.position, direction: fix.direction })
+  }
+
+  :found(fix)
+}
+
+pub fn Tracker.faulty_plates(self, passes: Int) -> List<Int> {
+  List.filled_by(@row.size, at => at).filter(at => {
+    @histories[at].last_items(passes) == List.filled(passes, true)
+  })
+}
+
+fn step_of(direction: Direction) -> Int {
+  if direction is :forward { 1 } else { -1 }
+}
+
+// The window, as the newest crossing of each plate in it, sorted the way that the vehicle is going.
+fn Tracker.newest_crossings(self) -> List<Int> {
+  var newest = List<Int>(), plates_seen = Set<Int>()
+  for at, crossing in reverse @crossings {
+    if newest.size == @window { break }
+    if not plates_seen.has(crossing.plate) { newest.push(at) }
+    plates_seen.add(crossing.plate)
+  }
+
+  newest.sorted_by(at => @crossings[at].plate * @step)
+}
+
+// Where a crossing was, if the last one was at this place.
+fn Tracker.position_of(self, at: Int, place: Place) -> Int {
+  plates_on = (@crossings[at].plate - @crossings[@crossings.size - 1].plate) * @step
+  place.position + plates_on * step_of(place.direction)
+}
+
+fn Tracker.is_misread(self, at: Int, place: Place) -> Bool {
+  @crossings[at].mark == if @row[@position_of(at, place)] { Mark.short } else { Mark.long }
+}
+
+fn Tracker.judge(edit self, newest: [Int], place: Place) {
+  for at in newest {
+    if @crossings[at].is_judged or @crossings[at].mark is :hidden { continue }
+    (position, is_wrong) = (@position_of(at, place), @is_misread(at, place))
+    @histories[position].push(is_wrong)
+    @crossings[at].is_judged = true
   }
 }

@@ -1,7 +1,10 @@
+import random
 import ./layout { Direction }
+import ./plain
+import ./reading { Mark }
 import ./track { Answer, Fix }
 import ./tracker { Tracker }
-import ./weather { long_track, read_route, span }
+import ./weather { UsefulWindow, long_track, read_route, some_track, span }
 
 fn firm_fix(position: Int, direction: Direction, misread: Int = 0, hidden: Int = 0) -> Answer {
   :found(Fix { position, direction, misread, hidden, is_firm: true })
@@ -84,4 +87,83 @@ test "a first fix in the middle of the window judges the marks on both sides" {
 
   expect read_route(edit tracker, [1_056]) == [firm_fix(1_056, :backward, misread: 2, hidden: 6)]
   expect tracker.faulty_plates(passes: 1) == [1_010, 1_062]
+}
+
+// The window's errors are worked out from where the vehicle really was, and are kept at the limit.
+test "errors within the limit give the exact place, however often the vehicle turns" (
+  window: UsefulWindow,
+  seed: u64,
+) {
+  track = some_track(window, 3 * window)
+  var tracker = Tracker.new(track), rng = random.new(seed)
+  var at = rng.below(track.length()), step = 1, recent = List<(Int, Mark)>()
+  turn_chance = rng.float().powi(3)
+  for _ in 0..400 {
+    recent.retain(((plate, _)) => plate != at)
+    if recent.size == window { _ = recent.remove(0) }
+    has_room =
+      recent.count(((plate, mark)) => mark != track.plate(plate)) < track.correction_limit()
+    mark = if has_room { try rng.choice(Mark.all) } else { track.plate(at) }
+    recent.push((at, mark))
+
+    hidden = recent.count(((_, each_mark)) => each_mark is :hidden)
+    errors = recent.count(((plate, each_mark)) => each_mark != track.plate(plate))
+    expect tracker.read(mark)
+      == if recent.size < window {
+        :unknown(:too_few_marks)
+      } else {
+        firm_fix(at, if step == 1 { :forward } else { :backward }, errors - hidden, hidden)
+      }
+
+    if rng.chance(turn_chance) or not (0 <= at + step < track.length()) {
+      tracker.turn_back()
+      step = -step
+    } else {
+      at += step
+    }
+  }
+}
+
+// Each leg has its own weather. Now and then the vehicle skips a plate, turns without saying so or
+// runs off the track, where every mark is hidden.
+test "whatever happens, the answers and the report are those of a plain tracker" (
+  window: UsefulWindow,
+  seed: u64,
+) {
+  track = some_track(window, 2 * window + 10)
+  plates = plain.plates(track.register, track.length())
+  var tracker = Tracker.new(track), model = plain.Tracker.new(plates, window)
+  var rng = random.new(seed), at = 0, step = 1
+  for _ in 0..16 {
+    (snow, misreads) = (rng.float().powi(6), rng.float().powi(6) / 2.0)
+    for _ in 0..rng.below(try rng.choice([3, window, 2 * window])) {
+      if not (-2 <= at < plates.size + 2) { break }
+      mark = if plates.get(at) is some(is_long) and not rng.chance(snow) {
+        weather.mark(is_long != rng.chance(misreads))
+      } else {
+        Mark.hidden
+      }
+
+      expect tracker.read(mark) == model.read(mark)
+      at += step
+    }
+
+    for passes in 1..=3 {
+      expect tracker.faulty_plates(passes) == model.faulty_plates(passes)
+    }
+
+    if rng.chance(0.05) { at += step }
+    if rng.chance(0.05) {
+      tracker.restart()
+      model.restart()
+    }
+
+    for _ in 0..try rng.choice([0, 1, 1, 1, 2, 3]) {
+      step = -step
+      at += step
+      if rng.chance(0.03) { continue }
+      tracker.turn_back()
+      model.turn_back()
+    }
+  }
 }
