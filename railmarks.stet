@@ -22,6 +22,7 @@ pub type Fix = track.Fix
 pub type Direction = layout.Direction
 pub type Doubt = track.Doubt
 pub type Tracker = tracker.Tracker
+pub type Reckoning = tracker.Reckoning
 pub type Passes = streaks.Passes
 
 // These are for reading the claims, and for writing your own.

@@ -3,7 +3,7 @@ import ./layout { Direction }
 import ./plain
 import ./reading { Mark }
 import ./track { Answer, Fix }
-import ./tracker { Tracker }
+import ./tracker { Reckoning, Tracker }
 import ./weather { UsefulWindow, long_track, read_route, some_track, span }
 
 fn firm_fix(position: Int, direction: Direction, misread: Int = 0, hidden: Int = 0) -> Answer {
@@ -19,6 +19,7 @@ test "a vehicle keeps its fix when it turns at a terminus" {
   (first, last, direction) = each((9_900, 9_999, Direction.backward), (99, 0, Direction.forward))
   _ = read_route(edit tracker, span(first, last))
   tracker.turn_back()
+  expect tracker.reckoned_place() == Reckoning { position: last, direction, marks_since_fix: 0 }
 
   back = span(last, first)
   expect read_route(edit tracker, back) == back.map(at => firm_fix(at, direction))
@@ -32,12 +33,15 @@ test "shunting gives a fix once it has covered a window of different plates" {
     answers += read_route(edit tracker, leg)
   }
 
-  expect answers.size == 83 and are_too_few(answers)
+  expect answers.size == 83 and are_too_few(answers) and tracker.reckoned_place() is none
   expect read_route(edit tracker, [1_063]) == [firm_fix(1_063, :forward)]
 
   tracker.turn_back()
   tracker.turn_back()
   expect read_route(edit tracker, [1_064]) == [firm_fix(1_064, :forward)]
+
+  tracker.restart()
+  expect tracker.reckoned_place() is none
 }
 
 test "a plate counts by its newest mark, and each crossing is a pass" {

@@ -1,6 +1,6 @@
 // Follows a vehicle mark by mark, and notes the plates that read wrong along the way.
 import ./bits { has_mark }
-import ./layout { Place }
+import ./layout { Direction, Place }
 import ./reading { Mark, Reading }
 import ./streaks { Passes, Streaks, next_streak }
 import ./stretch { Stretch }
@@ -9,10 +9,17 @@ import ./track {
   within_limit_is_certain,
 }
 
+// Where the vehicle is by counting plates from its last firm fix. `position` is the plate that was
+// read last, and `direction` the way that the vehicle is going now.
+pub data Reckoning { position: Int, direction: Direction, marks_since_fix: Int }
+
+pub spec fn Reckoning.place(self) -> Place { Place { position: @position, direction: @direction } }
+
 // `reading` has the window's marks, in the order of a vehicle that drove straight through it the
 // way that this one is going. So its last plate, the *front*, is ahead of one that has turned back.
 // `in_window` is the window's plates, and `unjudged` those whose marks are waiting for a firm fix.
-// `start` is where the window was last found. If `has_turned`, the next plate is the one just read.
+// `start` is where the window was last found, and `reckoned_start` where counting puts it.
+// If `has_turned`, the next plate is the one just read.
 // `marks` ends with the marks of `reading`, but is only for the claims, and takes no memory.
 pub type Tracker {
   pub readonly track: Track,
@@ -22,6 +29,8 @@ pub type Tracker {
   in_window: Stretch = Stretch {},
   unjudged: Stretch = Stretch {},
   start: Int? = none,
+  reckoned_start: Int? = none,
+  marks_since_fix: Int = 0,
   streaks: Streaks,
 }
   claim @reading.holds(@marks, @track.window())
@@ -30,6 +39,9 @@ pub type Tracker {
   claim @unjudged.behind <= @in_window.behind and @unjudged.ahead <= @in_window.ahead
   claim @streaks.lengths().size == @track.length()
   claim if @start is some(start) {
+    @track.row.has_window(start) and @marks.size >= @track.window()
+  }
+  claim if @reckoned_start is some(start) {
     @track.row.has_window(start) and @marks.size >= @track.window()
   }
 
@@ -43,8 +55,10 @@ pub spec fn Tracker.marks_after(self, mark: Mark) -> [Mark] {
 }
 
 // The plate just read and the way that the vehicle is going, if the last mark gave a fix.
-pub spec fn Tracker.place(self) -> Place? {
-  start = try @start
+pub spec fn Tracker.place(self) -> Place? { @place_in(try @start) }
+
+// The plate just read and the way that the vehicle is going, if the window starts here.
+inline fn Tracker.place_in(self, start: Int) -> Place {
   @track.row.place_at(start + @in_window.behind - Int(not @has_turned))
 }
 
@@ -111,6 +125,7 @@ pub spec fn are_judged(
 // Several trackers can be given the same track, and share its memory.
 pub fn Tracker.new(take track: Track) -> Tracker {
   claim identical(result.track, track) and result.marks.is_empty()
+  claim result.reckoned_place() is none
   claim result.wrong_passes() == repeated_byte(0, track.length()) and result.unjudged_marks() == 0
 
   Tracker { streaks: Streaks.new(track.length()), track }
@@ -173,6 +188,32 @@ pub fn Tracker.read(edit self, mark: Mark) -> Answer {
     }
   }
 
+  // A firm fix sets the reckoned place. Any other mark carries it along for as long as it fits,
+  // which it can't off the track.
+  claim if result is :found(fix) and fix.is_firm {
+    @reckoned_place()
+      == Reckoning { position: fix.position, direction: fix.direction, marks_since_fix: 0 }
+  } else if (old self).reckoned_place() is some(last)
+      and @track.fits((old self).next_place(last.place()).further(ahead), @marks) {
+    @reckoned_place() is some(now)
+      and now.place() == (old self).next_place(last.place())
+      and now.marks_since_fix == min(last.marks_since_fix + 1, Int.max_value())
+  } else {
+    @reckoned_place() is none
+  }
+
+  // If the vehicle's place was reckoned rightly, or the fix is firm, no snow can lose it or move it
+  // while the misread marks are within the limit.
+  claim every truth: Place {
+    if 0 <= truth.position < @track.length() and @track.fits(truth.further(ahead), @marks) {
+      was_right =
+        (old self).reckoned_place() is some(last) and (old self).next_place(last.place()) == truth
+      if was_right or result is :found(fix) and fix.is_firm {
+        @reckoned_place() is some(now) and now.place() == truth
+      }
+    }
+  }
+
   window = @track.window()
   is_new_plate = @in_window.ahead == 0
   @marks = proof_only((old self).marks_after(mark))
@@ -198,6 +239,7 @@ pub fn Tracker.read(edit self, mark: Mark) -> Answer {
       proof certain_is_outcome(@track, next, @reading)
       proof outcome_keeps_promises(@track, :only(next), @reading, @marks)
       @judge_plates(next)
+      @reckon_from(next)
       @start = next
       return @track.answer(:only(next), @reading, @in_window.ahead)
     }
@@ -205,13 +247,32 @@ pub fn Tracker.read(edit self, mark: Mark) -> Answer {
 
   fits = @track.search(@reading)
   proof outcome_keeps_promises(@track, fits, @reading, @marks)
-  @start = none
-  if fits is :only(start) {
-    if @track.is_firm(start, @reading) { @judge_plates(start) }
-    @start = start
+  @start = if fits is :only(start) { some(start) } else { none }
+  if fits is :only(start) and @track.is_firm(start, @reading) {
+    @judge_plates(start)
+    @reckon_from(start)
+  } else if @reckoned_start is some(last) {
+    @carry_reckoning(last + Int(is_new_plate))
   }
 
   @track.answer(fits, @reading, @in_window.ahead)
+}
+
+inline fn Tracker.reckon_from(edit self, start: Int) {
+  proved require @track.row.has_window(start) and @marks.size >= @track.window()
+
+  @reckoned_start = start
+  @marks_since_fix = 0
+}
+
+// Moves the reckoned window to this start, or drops it if it doesn't fit there.
+inline fn Tracker.carry_reckoning(edit self, start: Int) {
+  proved require @marks.size >= @track.window()
+
+  @reckoned_start = if @track.is_fit(start, @reading) { some(start) } else { none }
+
+  // A vehicle can shunt in a drift for ever, though it would take centuries to fill this count.
+  @marks_since_fix = @marks_since_fix.saturating_add(1)
 }
 
 // A plate stays in the window for many marks, but is judged only once for each pass.
@@ -267,6 +328,13 @@ pub fn Tracker.turn_back(edit self) {
   claim never panics
   claim terminates
 
+  // The reckoned place keeps its position and its count.
+  claim if (old self).reckoned_place() is some(last) {
+    @reckoned_place() == Reckoning { ..last, direction: last.place().turned().direction }
+  } else {
+    @reckoned_place() is none
+  }
+
   // The same marks are waiting, though they're now counted from the other end.
   claim @unjudged_marks() == (old self).unjudged_marks()
   claim every k: Int {
@@ -280,6 +348,23 @@ pub fn Tracker.turn_back(edit self) {
   @unjudged.turn_back()
   @has_turned = not @has_turned
   if @start is some(start) { @start = @track.row.opposite(start) }
+  if @reckoned_start is some(start) { @reckoned_start = @track.row.opposite(start) }
+}
+
+// Where the vehicle is by counting plates from its last firm fix, even when the answer is unknown.
+// There's none before a firm fix, or once it has left the track or stopped fitting the marks.
+pub fn Tracker.reckoned_place(self) -> Reckoning? {
+  claim if result is some(now) { 0 <= now.position < @track.length() }
+  claim never allocates
+  claim never panics
+  claim terminates
+
+  place = @place_in(try @reckoned_start)
+  Reckoning {
+    position: place.position,
+    direction: place.direction,
+    marks_since_fix: @marks_since_fix,
+  }
 }
 
 // The positions, in order, of the plates that read wrong on each of their last few passes. A pass
@@ -294,11 +379,11 @@ pub fn Tracker.faulty_plates(self, passes: Passes = 3) -> List<Int> {
   @streaks.at_least(passes)
 }
 
-// Forgets the marks that have been read, even those still waiting to be judged, but not which
+// Forgets the reckoned place and the marks, even those still waiting to be judged, but not which
 // plates were wrong. Call it whenever the vehicle may have missed a plate, as when its sensor was
 // off, or may have turned without `turn_back` being called.
 pub fn Tracker.restart(edit self) {
-  claim identical(@track, old @track) and @marks.is_empty()
+  claim identical(@track, old @track) and @marks.is_empty() and @reckoned_place() is none
   claim @wrong_passes() == (old self).wrong_passes() and @unjudged_marks() == 0
 
   @marks = proof_only([])
@@ -306,4 +391,5 @@ pub fn Tracker.restart(edit self) {
   @in_window = Stretch {}
   @unjudged = Stretch {}
   @start = none
+  @reckoned_start = none
 }

@@ -1,7 +1,7 @@
 import random
 import ./plain
 import ./track { Fix, Plan }
-import ./weather { UsefulWindow, some_track, views_of }
+import ./weather { UsefulWindow, long_track, read_route, some_track, span, views_of }
 
 test "a vehicle is found after one window, and followed to the end" {
   track = Track.lay_out(Plan { length: 200, protection: 3 })
@@ -110,4 +110,96 @@ test "two vehicles on one track don't disturb each other" {
   }
 
   expect up.faulty_plates(passes: 1) == [70] and down.faulty_plates(passes: 1).is_empty()
+}
+
+fn reckoned(position: Int, direction: Direction, marks_since_fix: Int) -> Reckoning {
+  Reckoning { position, direction, marks_since_fix }
+}
+
+// Reads these plates, and returns the answer and the reckoned place at each.
+fn reckon_route(
+  edit tracker: Tracker,
+  route: [Int],
+  wrong: [Int] = [],
+  hidden: [Int] = [],
+) -> Map<Int, (Answer, Reckoning?)> {
+  var by_plate = Map<Int, (Answer, Reckoning?)>()
+  for at in route {
+    answers = read_route(edit tracker, [at], wrong, hidden)
+    by_plate[at] = (answers[0], tracker.reckoned_place())
+  }
+
+  by_plate
+}
+
+test "the reckoned place carries a vehicle through a drift" {
+  var tracker = Tracker.new(long_track())
+  run = reckon_route(edit tracker, span(1_900, 2_200), hidden: span(2_000, 2_099))
+  for at, (_, place) in run {
+    count = if 2_010 <= at <= 2_152 { at - 2_009 } else { 0 }
+    expect place == if at < 1_963 { none } else { some(reckoned(at, :forward, count)) }
+  }
+
+  expect run.get(2_099) == (:unknown(:several_fit), reckoned(2_099, :forward, 90))
+}
+
+test "the reckoned place follows a turn in a drift" {
+  var tracker = Tracker.new(long_track())
+  drift = span(2_000, 2_099)
+  _ = read_route(edit tracker, span(1_900, 2_099), hidden: drift)
+  tracker.turn_back()
+  expect tracker.reckoned_place() == reckoned(2_099, :backward, 90)
+  tracker.turn_back()
+  expect tracker.reckoned_place() == reckoned(2_099, :forward, 90)
+  tracker.turn_back()
+
+  run = reckon_route(edit tracker, span(2_099, 1_900), hidden: drift)
+  expect run.get(2_000)?.1 == reckoned(2_000, :backward, 190)
+  expect run.get(1_947)?.1 == reckoned(1_947, :backward, 243)
+  expect run.get(1_946) is some((:found(fix), _)) and fix.is_firm and fix.position == 1_946
+}
+
+test "a reckoned place that stops fitting is dropped, and a doubtful fix doesn't start one" {
+  var tracker = Tracker.new(long_track())
+  run = reckon_route(edit tracker, span(100, 400), wrong: span(200, 205), hidden: span(206, 235))
+  expect run.get(204)?.1 == reckoned(204, :forward, 0)
+  for at in 205..=288 { expect run.get(at) is some((_, none)) }
+  expect run.get(240) is some((:found(fix), _)) and fix.position == 3_025 and not fix.is_firm
+  expect run.get(289)?.1 == reckoned(289, :forward, 0)
+  expect tracker.faulty_plates(passes: 1) == span(200, 204)
+}
+
+test "the reckoned place is dropped when it would leave the track" {
+  var tracker = Tracker.new(long_track())
+  (route, direction) =
+    each((span(9_900, 9_999), Direction.forward), (span(99, 0), Direction.backward))
+
+  _ = read_route(edit tracker, route, hidden: route.last_items(20))
+  expect tracker.reckoned_place() == reckoned(route[99], direction, 10)
+  _ = tracker.read(:hidden)
+  expect tracker.reckoned_place() is none
+}
+
+test "in steady snow the reckoned place goes on, but judges no plate" {
+  var tracker = Tracker.new(long_track())
+  snow = span(1_000, 1_300).filter(at => at % 4 == 0)
+  run = reckon_route(edit tracker, span(900, 1_300), wrong: [1_155], hidden: snow)
+  for at, (answer, _) in run {
+    expect (answer is :found(fix) and fix.is_firm) == (963 <= at <= 1_039)
+  }
+
+  expect tracker.reckoned_place() == reckoned(1_300, :forward, 261)
+  expect tracker.faulty_plates(passes: 1).is_empty()
+}
+
+test "there's no reckoned place without a firm fix" {
+  var tracker = Tracker.new(long_track())
+  route = span(1_000, 1_300)
+  for _, (answer, place) in reckon_route(
+    edit tracker,
+    route,
+    hidden: route.filter(at => at % 4 == 0),
+  ) {
+    expect not (answer is :found(fix) and fix.is_firm) and place is none
+  }
 }
