@@ -4,6 +4,7 @@ import ./reading { Mark }
 import ./register { Register }
 import ./layout { Direction, Place }
 import ./track { Answer, Fix }
+import ./tracker { Reckoning }
 
 pub fn plates(register: Register, length: Int) -> List<Bool> {
   var marks = List.filled_by(64, k => ((register.seed >> (63 - k)) & 1) == 1)
@@ -93,6 +94,7 @@ pub type Tracker {
   crossings: List<Crossing> = [],
   step: Int = 1,
   turns_since_mark: Int = 0,
+  pub readonly reckoned: Reckoning? = none,
 }
 
 pub fn Tracker.new(take row: List<Bool>, window: Int) -> Tracker {
@@ -105,11 +107,17 @@ pub fn Tracker.new(take row: List<Bool>, window: Int) -> Tracker {
   }
 }
 
-pub fn Tracker.restart(edit self) { @crossings.clear() }
+pub fn Tracker.restart(edit self) {
+  @crossings.clear()
+  @reckoned = none
+}
 
 pub fn Tracker.turn_back(edit self) {
   @step = -@step
   @turns_since_mark += 1
+  if edit @reckoned is some(reckoned) {
+    reckoned.direction = if reckoned.direction is :forward { :backward } else { :forward }
+  }
 }
 
 pub fn Tracker.read(edit self, mark: Mark) -> Answer {
@@ -119,6 +127,7 @@ pub fn Tracker.read(edit self, mark: Mark) -> Answer {
   @turns_since_mark = 0
 
   newest = @newest_crossings()
+  @reckoned = @carried(moved, newest)
   if newest.size < @window { return :unknown(:too_few_marks) }
   answer = locate(@all, @track_distance, newest.map(at => @crossings[at].mark))
   :found(front) = answer else return answer
@@ -127,6 +136,7 @@ pub fn Tracker.read(edit self, mark: Mark) -> Answer {
   fix = Fix { ..front, position: front.position - to_front * step_of(front.direction) }
   if fix.is_firm {
     @judge(newest, Place { position: fix.position, direction: fix.direction })
+    @reckoned = Reckoning { position: fix.position, direction: fix.direction, marks_since_fix: 0 }
   }
 
   :found(fix)
@@ -162,6 +172,17 @@ fn Tracker.position_of(self, at: Int, place: Place) -> Int {
 
 fn Tracker.is_misread(self, at: Int, place: Place) -> Bool {
   @crossings[at].mark == if @row[@position_of(at, place)] { Mark.short } else { Mark.long }
+}
+
+// The reckoned place after a mark that's this many plates on from the last.
+fn Tracker.carried(self, moved: Int, newest: [Int]) -> Reckoning? {
+  last = try @reckoned
+  position = last.position + moved * step_of(last.direction)
+  if position < 0 or position >= @row.size { return none }
+
+  place = Place { position, direction: last.direction }
+  if newest.count(at => @is_misread(at, place)) > (@track_distance - 1) / 2 { return none }
+  Reckoning { ..last, position, marks_since_fix: last.marks_since_fix + 1 }
 }
 
 fn Tracker.judge(edit self, newest: [Int], place: Place) {

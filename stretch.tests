@@ -128,9 +128,40 @@ test "errors within the limit give the exact place, however often the vehicle tu
   }
 }
 
+// No more plates than the limit are ever misread, but any number are hidden.
+test "after a firm fix, the reckoned place is exact through any snow and any turns" (
+  window: UsefulWindow,
+  seed: u64,
+) {
+  track = some_track(window, 3 * window)
+  var tracker = Tracker.new(track), rng = random.new(seed)
+  bent = rng.sample(span(0, track.length() - 1), track.correction_limit())
+  _ = read_route(edit tracker, span(0, window - 1), wrong: bent)
+
+  var at = window - 1, direction = Direction.forward
+  for _ in 0..20 {
+    end = if direction is :forward { track.length() - 1 } else { 0 }
+    snow = try rng.choice([0.0, 0.3, 1.0])
+    for plate in span(at, end)[1..].first_items(rng.below(2 * window)) {
+      at = plate
+      _ = read_route(edit tracker, [at], wrong: bent, hidden: [at].filter(_ => rng.chance(snow)))
+      expect tracker.reckoned_place() is some(now)
+        and (now.position, now.direction) == (at, direction)
+    }
+
+    tracker.turn_back()
+    direction = if direction is :forward { :backward } else { :forward }
+    _ = read_route(edit tracker, [at], wrong: bent, hidden: [at].filter(_ => rng.chance(snow)))
+    expect tracker.reckoned_place() is some(now)
+      and (now.position, now.direction) == (at, direction)
+  }
+
+  expect tracker.faulty_plates(passes: 1).all(plate => bent.has(plate))
+}
+
 // Each leg has its own weather. Now and then the vehicle skips a plate, turns without saying so or
 // runs off the track, where every mark is hidden.
-test "whatever happens, the answers and the report are those of a plain tracker" (
+test "whatever happens, the answers, the report and the reckoning are a plain tracker's" (
   window: UsefulWindow,
   seed: u64,
 ) {
@@ -149,6 +180,7 @@ test "whatever happens, the answers and the report are those of a plain tracker"
       }
 
       expect tracker.read(mark) == model.read(mark)
+      expect tracker.reckoned_place() == model.reckoned
       at += step
     }
 
@@ -169,5 +201,7 @@ test "whatever happens, the answers and the report are those of a plain tracker"
       tracker.turn_back()
       model.turn_back()
     }
+
+    expect tracker.reckoned_place() == model.reckoned
   }
 }
