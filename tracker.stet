@@ -219,12 +219,14 @@ pub fn Tracker.read(edit self, mark: Mark) -> Answer {
   @marks = proof_only((old self).marks_after(mark))
   if is_new_plate {
     @reading.push(mark, window)
+    @in_window.grow(window)
+    @unjudged.grow(window)
   } else {
     @reading.replace(window - @in_window.ahead, mark, window)
+    @in_window.cross()
+    @unjudged.cross()
   }
 
-  @in_window.cross(window)
-  @unjudged.cross(window)
   @has_turned = false
   if @in_window.size() < window { return :unknown(:too_few_marks) }
 
