@@ -74,3 +74,14 @@ proof fn covered_count(bits: u64, a: u64, b: u64) {
   require (bits & ~(a | b)) == 0
   claim bits.count_ones() <= a.count_ones() + b.count_ones()
 }
+
+// A window of one mark would be the same both ways, so no track has one.
+internal proof fn window_has_two_marks(track: Track) {
+  claim track.window() >= 2
+
+  place = Place { position: 0, direction: :forward }
+  if track.window() == 1 {
+    prove track.layout().differences(place, place.turned()) == 0
+    prove track.layout().has_pair(place, place.turned())
+  }
+}

@@ -62,8 +62,35 @@ internal inline fn Reading.reverse(edit self, count: Window, window: Window) {
       and has_mark(@seen, k) == has_mark(old @seen, 2 * window - count - 1 - k)
   }
 
-  @longs = (@longs <<% (window - count)).reverse_bits() <<% (64 - window)
-  @seen = (@seen <<% (window - count)).reverse_bits() <<% (64 - window)
+  proof if @is_tidy(window) { reversing_keeps_subsets(@longs, @seen, count, window) }
+  @longs = reverse_last(@longs, count, window)
+  @seen = reverse_last(@seen, count, window)
+}
+
+inline fn reverse_last(bits: u64, count: Window, window: Window) -> u64 {
+  require count <= window
+  claim is_within(result, window)
+  claim every k in window - count..window {
+    has_mark(result, k) == has_mark(bits, 2 * window - count - 1 - k)
+  } by {
+    reversed_marks(bits <<% (window - count), k + 64 - window)
+  }
+
+  (bits <<% (window - count)).reverse_bits() <<% (64 - window)
+}
+
+proof fn reversed_marks(bits: u64, k: Int) {
+  require 0 <= k < 64
+  claim has_mark(bits.reverse_bits(), k) == has_mark(bits, 63 - k)
+}
+
+proof fn reversing_keeps_subsets(part: u64, whole: u64, count: Window, window: Window) {
+  require count <= window, (part & ~whole) == 0
+  claim (reverse_last(part, count, window) & ~reverse_last(whole, count, window)) == 0
+
+  (a, b) = (part <<% (window - count), whole <<% (window - count))
+  prove (a & ~b) == 0
+  prove (a.reverse_bits() & ~b.reverse_bits()) == 0
 }
 
 internal inline fn Reading.hidden_count(self, window: Window) -> Int { window - @seen.count_ones() }

@@ -5,8 +5,8 @@ import ./reading { Mark, Reading }
 import ./streaks { Passes, Streaks, next_streak }
 import ./stretch { Stretch }
 import ./track {
-  Answer, Fits, Track, certain_is_outcome, misreads_are_wrong_marks, outcome_keeps_promises,
-  within_limit_is_certain,
+  Answer, Fits, Track, window_has_two_marks, bits_count_errors, certain_is_outcome,
+  misreads_are_wrong_marks, outcome_keeps_promises, within_limit_is_certain,
 }
 
 // Where the vehicle is by counting plates from its last firm fix. `position` is the plate that was
@@ -254,10 +254,29 @@ pub fn Tracker.read(edit self, mark: Mark) -> Answer {
     @judge_plates(start)
     @reckon_from(start)
   } else if @reckoned_start is some(last) {
+    proof carried_start_fits(old self, last, @reading, @marks)
     @carry_reckoning(last + Int(is_new_plate))
   }
 
   @track.answer(fits, @reading, @in_window.ahead)
+}
+
+// Moving a window along the trip is moving its place along the track, and neither can pass an end.
+proof fn carried_start_fits(tracker: Tracker, start: Int, reading: Reading, marks: [Mark]) {
+  require tracker.reckoned_start == start
+  require reading.holds(marks, tracker.track.window()), marks.size >= tracker.track.window()
+
+  spec next = start + Int(tracker.ahead() == 0)
+  spec front = tracker.next_place(tracker.place_in(start)).further(max(tracker.ahead() - 1, 0))
+  claim tracker.track.is_fit(next, reading) == tracker.track.fits(front, marks)
+
+  window_has_two_marks(tracker.track)
+  if tracker.track.row.has_window(next) {
+    prove front == tracker.track.row.place_after(next)
+    bits_count_errors(tracker.track, next, reading, marks)
+  } else {
+    prove not tracker.track.layout().has(front)
+  }
 }
 
 inline fn Tracker.reckon_from(edit self, start: Int) {

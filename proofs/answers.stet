@@ -1,7 +1,7 @@
 // Why what's true of packed windows is true of plates and marks.
 part of track
 
-proof fn bits_count_errors(track: Track, start: Int, reading: Reading, marks: [Mark]) {
+internal proof fn bits_count_errors(track: Track, start: Int, reading: Reading, marks: [Mark]) {
   require reading.holds(marks, track.window()), marks.size >= track.window()
   require track.row.has_window(start)
 
