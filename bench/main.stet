@@ -3,6 +3,7 @@ import railmarks { Answer, Mark, Plan, Track, Tracker }
 import random
 
 const lookup_count = 20_000
+const leg_count = 1_000
 
 data Usage {}
 
@@ -69,6 +70,29 @@ fn time_tracking(track: Track, snow_percent: Int, edit rng: random.Rng) {
   )
 }
 
+// Shuttles over the last 100 plates, and asks for the reckoned place at each.
+fn time_shuttling(track: Track, edit rng: random.Rng) {
+  count = min(track.length(), 100)
+  first = track.length() - count
+  marks = read_plates(track, first, count, 0.0, edit rng)
+  var tracker = Tracker.new(track), wrong = 0
+  for mark in marks { _ = tracker.read(mark) }
+
+  start = Clock.monotonic()
+  for leg in 0..leg_count {
+    tracker.turn_back()
+    for step in 0..count {
+      at = if leg % 2 == 0 { count - 1 - step } else { step }
+      _ = tracker.read(marks[at])
+      if tracker.reckoned_place()?.position != first + at { wrong += 1 }
+    }
+  }
+
+  Console.print(
+    "read and reckon between turns: {nanoseconds_each(start, leg_count * count)} ns each, {wrong} wrong"
+  )
+}
+
 // The slowest mark on a drive through one drift.
 fn slowest_in_drift(track: Track, drift: Int) -> Duration {
   var tracker = Tracker.new(track), slowest = 0s
@@ -110,5 +134,6 @@ fn main() {
   var rng = random.new(1)
   time_lookups(track, edit rng)
   for snow_percent in [0, 2, 10, 30] { time_tracking(track, snow_percent, edit rng) }
+  time_shuttling(track, edit rng)
   time_drifts(track)
 }
