@@ -1,7 +1,7 @@
 // A rack railway in winter. A railcar shuttles along the line, past two bent plates and through a
 // snowdrift, with a sensor that sometimes misreads, and works out where it is from the plates
-// alone.
-import railmarks { Answer, Direction, Mark, Plan, Track, Tracker }
+// alone. It keeps its place when it turns at each end, and counts its way through the drift.
+import railmarks { Direction, Mark, Place, Plan, Reckoning, Track, Tracker }
 import random
 
 const length = 6_000
@@ -31,39 +31,57 @@ fn sense(track: Track, position: Int, trip: Trip, edit rng: random.Rng) -> Mark 
   if (track.plate(position) is :long) != is_misread { :long } else { :short }
 }
 
-// Drives from one end to the other, and returns the answer that was given at each plate.
-fn drive(edit tracker: Tracker, trip: Trip, edit rng: random.Rng) -> List<Answer> {
-  tracker.restart()  // The railcar has just turned back.
-  var answers = List<Answer>()
+// What the tracker said at one plate.
+data Sighting { fix: Place?, reckoning: Reckoning? }
+
+// Drives from one end to the other and turns back. It returns a sighting for each plate, in order.
+fn drive(edit tracker: Tracker, trip: Trip, edit rng: random.Rng) -> List<Sighting> {
+  var sightings = List<Sighting>()
   for step in 0..length {
     position = if trip.direction is :forward { step } else { length - 1 - step }
-    answers.push(tracker.read(sense(tracker.track, position, trip, edit rng)))
+    fix = match tracker.read(sense(tracker.track, position, trip, edit rng)) {
+      :found(found) => some(Place { position: found.position, direction: found.direction })
+      :unknown(_) => none
+    }
+
+    sightings.push(Sighting { fix, reckoning: tracker.reckoned_place() })
   }
 
-  if trip.direction is :backward { answers.reverse() }
-  answers
+  tracker.turn_back()
+  if trip.direction is :backward { sightings.reverse() }
+  sightings
 }
 
-fn symbol(answers: [Answer], direction: Direction) -> Text {
-  known = answers.count(answer => answer is :found(_))
+fn symbol(places: [Place?], direction: Direction) -> Text {
+  known = places.count(place => place is not none)
   if known == 0 { return "?" }
-  if known < answers.size { return "." }
+  if known < places.size { return "." }
   if direction is :forward { ">" } else { "<" }
 }
 
-fn print_trip(trip: Trip, answers: [Answer]) {
+fn print_row(title: Str, direction: Direction, places: [Place?]) {
   var exact = 0, wrong = 0
-  for position, answer in answers {
-    :found(fix) = answer else continue
-    if fix.position == position and fix.direction == trip.direction {
-      exact += 1
-    } else {
-      wrong += 1
-    }
+  for position, given in places {
+    place = given else continue
+    if place == Place { position, direction } { exact += 1 } else { wrong += 1 }
   }
 
-  line = answers.chunks(plates_per_column).map(part => symbol(part, trip.direction)).join("")
-  Console.print("{trip.weather.pad_end(8)} |{line}| {exact} exact, {wrong} wrong")
+  line = places.chunks(plates_per_column).map(part => symbol(part, direction)).join("")
+  Console.print("{title.pad_end(10)} |{line}| {exact} exact, {wrong} wrong")
+}
+
+fn print_trip(trip: Trip, sightings: [Sighting]) {
+  print_row(trip.weather, trip.direction, sightings.map(sighting => sighting.fix))
+  reckoned = sightings.map(sighting => {
+    sighting.reckoning.map(now => Place { position: now.position, direction: now.direction })
+  })
+
+  print_row("  reckoned", trip.direction, reckoned)
+  if sightings[trip.drift_start..trip.drift_end].last()?.reckoning is some(now) {
+    Console.print(
+      "  Deep in the drift, it's reckoned at {now.position}, {now.marks_since_fix} marks after a firm fix."
+    )
+  }
 }
 
 fn main() {
@@ -75,6 +93,7 @@ fn main() {
   Console.print(
     "\nEach column is {plates_per_column} plates: < or > always known, . partly known, ? unknown"
   )
+  Console.print("Each trip has a row for the answers, and one for the reckoned place.")
 
   var tracker = Tracker.new(track), rng = random.new(1)
   for trip in trips { print_trip(trip, drive(edit tracker, trip, edit rng)) }
