@@ -6,8 +6,8 @@ import ./reading { Mark, Reading }
 import ./streaks { Passes, Streaks, next_streak }
 import ./stretch { Stretch }
 import ./track {
-  Answer, Fits, Track, window_has_two_marks, bits_count_errors, certain_is_outcome,
-  misreads_are_wrong_marks, outcome_keeps_promises, within_limit_is_certain,
+  Answer, Fits, Track, bits_count_errors, certain_is_outcome, misreads_are_wrong_marks,
+  outcome_keeps_promises, window_has_two_marks, within_limit_is_certain,
 }
 
 // Where the vehicle is by counting plates from its last firm fix. `position` is the plate that was
@@ -25,10 +25,10 @@ pub spec fn Reckoning.place(self) -> Place { Place { position: @position, direct
 pub type Tracker {
   pub readonly track: Track,
   pub readonly marks: ProofOnly<List<Mark>> = proof_only([]),
-  pub readonly has_turned: Bool = false,
   reading: Reading = Reading {},
   in_window: Stretch = Stretch {},
   unjudged: Stretch = Stretch {},
+  has_turned: Bool = false,
   start: Int? = none,
   reckoned_start: Int? = none,
   marks_since_fix: Int = 0,
@@ -48,6 +48,9 @@ pub type Tracker {
 
 // How many plates of the window are ahead of the vehicle. It's 0 on a run with no turns.
 pub spec fn Tracker.ahead(self) -> Int { @in_window.ahead }
+
+// Whether the next mark is from the plate just read.
+pub spec fn Tracker.is_turning(self) -> Bool { @has_turned }
 
 // What `marks` will be after this one, which replaces any that its plate has in the window.
 pub spec fn Tracker.marks_after(self, mark: Mark) -> [Mark] {
@@ -138,7 +141,7 @@ pub fn Tracker.new(take track: Track) -> Tracker {
 pub fn Tracker.read(edit self, mark: Mark) -> Answer {
   spec ahead = max((old self).ahead() - 1, 0)
   claim identical(@track, old @track) and @marks == (old self).marks_after(mark)
-  claim @ahead() == ahead and not @has_turned
+  claim @ahead() == ahead and not @is_turning()
   claim if result is :found(fix) { 0 <= fix.position < @track.length() }
 
   // The answer is the one that `locate` gives for the window, moved back from its front.
@@ -343,7 +346,8 @@ pub fn Tracker.turn_back(edit self) {
   spec size = min((old @marks).size, (old @track).window())
   claim identical(@track, old @track) and @wrong_passes() == (old self).wrong_passes()
   claim @marks == (old @marks)[(old @marks).size - size..].reversed()
-  claim @ahead() == size - (old self).ahead() and @has_turned == (size > 0 and not old @has_turned)
+  claim @ahead() == size - (old self).ahead()
+  claim @is_turning() == (size > 0 and not (old self).is_turning())
   claim @place() == if (old self).place() is some(place) { some(place.turned()) } else { none }
   claim if size == 0 { identical(self, old self) }
   claim cost.steps() == 0  // It has no loop and no copy, so it's as quick on any track.
