@@ -81,6 +81,7 @@ internal proof fn window_has_two_marks(track: Track) {
 
   place = Place { position: 0, direction: :forward }
   if track.window() == 1 {
+    // These two places would differ in no plate, yet the distance is at least 1.
     prove track.layout().differences(place, place.turned()) == 0
     prove track.layout().has_pair(place, place.turned())
   }

@@ -80,16 +80,7 @@ pub fn window_is_newest_marks(edit tracker: Tracker, moves: [Move]) {
           tracker.track.window(),
         )
       }
-      :turn_back => {
-        tracker.turn_back()
-        proof turn_keeps_window(
-          moves[..at + 1],
-          before.marks,
-          tracker.marks,
-          before.ahead(),
-          tracker.track.window(),
-        )
-      }
+      :turn_back => tracker.turn_back()
     }
   }
 }
@@ -114,13 +105,6 @@ proof fn read_keeps_window(
   claim is_window_of(moves, after, max(ahead - 1, 0), window)
 
   nearer_is_newer(moves[..moves.size - 1])
-}
-
-proof fn turn_keeps_window(moves: [Move], marks: [Mark], after: [Mark], ahead: Int, window: Int) {
-  require window >= 1, moves.last() == :turn_back
-  require is_window_of(moves[..moves.size - 1], marks, ahead, window)
-  require after == marks[marks.size - min(marks.size, window)..].reversed()
-  claim is_window_of(moves, after, after.size - ahead, window)
 }
 
 // To get here from a plate, the vehicle has had to cross all those between.

@@ -89,7 +89,6 @@ proof fn reversing_keeps_subsets(part: u64, whole: u64, count: Window, window: W
   claim (reverse_last(part, count, window) & ~reverse_last(whole, count, window)) == 0
 
   (a, b) = (part <<% (window - count), whole <<% (window - count))
-  prove (a & ~b) == 0
   prove (a.reverse_bits() & ~b.reverse_bits()) == 0
 }
 

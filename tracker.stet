@@ -278,8 +278,6 @@ proof fn carried_start_fits(tracker: Tracker, start: Int, reading: Reading, mark
   if tracker.track.row.has_window(next) {
     prove front == tracker.track.row.place_after(next)
     bits_count_errors(tracker.track, next, reading, marks)
-  } else {
-    prove not tracker.track.layout().has(front)
   }
 }
 
