@@ -23,7 +23,7 @@ None.
     any number of turns. This supposes that I tell of every turn, miss no plate, don't restart, and
     that no window from that fix on has more misread marks than the limit.
 12. The reckoned place changes no answer, and never blames or clears a plate.
-13. A run with no turns gets the answers that `locate` gives for its marks, and the report of rule 7.
+13. A run with no turns gets the answers that `locate` gives for its marks, and rule 7's report.
 14. A turn, or asking for the reckoned place, takes the same small amount of work on any track.
 
 ## Other rules
@@ -36,12 +36,13 @@ None.
   cancel, and a turn before the first mark changes nothing.
 - The window is the different plates read most recently since the last restart, each with its newest
   mark, even a hidden one. A fix gives the plate just read, and the way the vehicle is going now.
-- Each crossing of a plate is a pass. Marks go on waiting to be judged through a turn, but one that's
-  replaced by a newer mark first is never judged.
+- Each crossing of a plate is a pass. Marks go on waiting to be judged through a turn, but one
+  that's replaced by a newer mark first is never judged.
 - Only a firm fix sets the reckoned place, with a count of 0. Each later mark carries it to that
   mark's plate, and a turn reverses just its direction.
 - The reckoned place is dropped at a restart, when it would leave the track, and as soon as it
   doesn't fit. Then there's none until the next firm fix.
+- Its count of marks stops at 2^63 - 1, which would take centuries to reach.
 - A long damaged stretch may be reported by its two ends alone.
 - A patterned register of one's own may be slow to lay out, and a plan isn't refused for its memory.
 - "Too long" means too long for the registers that were tried. Another register may go further.

@@ -34,8 +34,9 @@ at 4937, going backward
 at 4936, going backward
 ```
 
-**Call `tracker.restart()` whenever the vehicle turns back or may have missed a plate.** Otherwise
-the next few marks look like misread plates, and can give a wrong position and blame sound plates.
+**Call `tracker.turn_back()` whenever the vehicle turns back, and `tracker.restart()` whenever it
+may have missed a plate or a turn.** Otherwise the next few marks look like misread plates, and can
+give a wrong position and blame sound plates.
 
 | Call | What it does |
 |-|-|
@@ -44,16 +45,33 @@ the next few marks look like misread plates, and can give a wrong position and b
 | `track.distance`, `track.correction_limit()` | What was measured. The limit is at least the plan's protection. |
 | `track.register` | The register that was used. Name it in a longer plan to extend a line, since a plan without one may get other plates. |
 | `track.locate(marks)` | Looks up the last window of these marks, oldest first. |
-| `tracker.read(mark)` | Takes one more mark, and gives the same answer as `locate`, usually without a search. |
-| `tracker.restart()` | Forgets the marks, but not the faulty plates. |
+| `tracker.read(mark)` | Takes one more mark, and gives an answer, usually without a search. With no turns, it's the same as `locate`'s. |
+| `tracker.turn_back()` | Says that the next mark is from the plate just read, crossed the other way. |
+| `tracker.reckoned_place()` | Where the vehicle is by counting from its last firm fix: a `Reckoning` with a `position`, a `direction` and `marks_since_fix`, or none. |
+| `tracker.restart()` | Forgets the marks and the reckoned place, but not the faulty plates. |
 | `tracker.faulty_plates(passes: 3)` | The plates that read wrong on that many passes in a row, from 1 to 255. Only firm fixes count. |
 
 An answer is `:found(fix)`, with the `position` of the plate just read, the `direction`, counts of
 the `misread` and `hidden` marks, and `is_firm`. Or it's `:unknown` with a reason: `:too_few_marks`,
 `:nothing_fits` or `:several_fit`.
 
-demo/main.stet drives a railcar through a winter's weather. Build it with
-`stet build demo/main.stet -o tmp/demo`, and run `tmp/demo`.
+demo/main.stet drives a railcar through a winter's weather, turning at each terminus and reckoning
+its way through a drift. Build it with `stet build demo/main.stet -o tmp/demo`, and run `tmp/demo`.
+
+## When to turn, and when to restart
+
+**Turn** when you know that the vehicle has reversed, at a terminus or in shunting, and that its
+next mark is from the plate it has just read. It keeps its fix. Two turns with no mark between them
+cancel, and a turn before the first mark changes nothing.
+
+A tracker's *window* is the different plates that it has read most recently since its last restart,
+each with its newest mark, even if that one is hidden. So shunting gives a fix once it has covered a
+window's worth of different plates. A fix gives the plate just read, which may be in the middle of
+the window, and the way that the vehicle is going now.
+
+**Restart** if you're unsure, as when the sensor was off, or the vehicle may have rolled back
+unnoticed. The tracker can't see a turn that it isn't told of, or a missed plate. A restart costs
+the reckoned place, and there's no fix until the window is full again.
 
 ## Which fixes to act on
 
@@ -68,11 +86,30 @@ on the track.
 **Even a firm fix can be wrong when more plates than the limit are misread.** That's far rarer, but
 the report can then list sound plates, even ones that weren't passed.
 
+## How far to trust a reckoned place
+
+Every firm fix sets the reckoned place, with a count of 0, and nothing else starts one. Each later
+mark, hidden or not, carries it to that mark's plate and adds 1 to the count. A turn reverses its
+direction at once. It changes no answer, and never blames or clears a plate.
+
+It's dropped at a restart, when it would leave the track, and as soon as the window's visible marks
+differ from it in more than the correction limit. Then there's none until the next firm fix.
+
+**It's exact through any snow and any number of turns,** so long as you tell of every turn, miss no
+plate, and no window from the firm fix on has more misread marks than the limit.
+
+**Under snow it's only a count.** A missed plate or an untold turn puts it wrong, and that goes
+unnoticed until enough plates show. On 10,000 plates with a limit of 5, a slip in a long drift was
+noticed only after 6 to 32 plates had shown, and typically 12. If the firm fix was wrong, so is the
+place reckoned from it. So trust it less as `marks_since_fix` grows, and wait for a firm fix before
+a move that a slip would make unsafe.
+
 ## The report of faulty plates
 
-Only a firm fix blames a plate or clears one. Each mark is judged once, by the first firm fix that
-has it in its window. A mark that leaves the window first is never judged, and nor is one that's
-waiting at a restart. So a plate that isn't on the report may still be faulty:
+Only a firm fix blames a plate or clears one. Each crossing of a plate is a pass, even in shunting.
+Each mark is judged once, by the first firm fix that has it in its window, and goes on waiting
+through a turn. A mark that leaves the window first is never judged, and nor is one that's replaced
+by a newer mark or is waiting at a restart. So a plate that isn't on the report may still be faulty:
 
 - **The report learns next to nothing in steady deep snow,** where few fixes are firm. On 10,000
   plates with a limit of 5, three passes reported 72% of the bent plates with a tenth of the marks
@@ -92,13 +129,14 @@ bench/main.stet measured these times on an EPYC. Laying out uses its four cores.
 
 | Plates, protection | Lay out | `locate` | `read` | `read`, 10% hidden | `read`, 30% hidden | Slowest `read` in a drift |
 |-|-|-|-|-|-|-|
-| 10,000, 5 | 1 ms | 0.2 µs | 8 ns | 0.5 µs | 2 µs | 8 µs |
-| 899,260, 3 | 0.1 s | 0.3 µs | 8 ns | 1.3 µs | 13 µs | 0.2 ms |
-| 50,000,000, 1 | 7 s | 0.7 µs | 8 ns | 0.8 µs | 15 µs | 0.7 ms |
+| 10,000, 5 | 1 ms | 0.2 µs | 9 ns | 0.5 µs | 2 µs | 8 µs |
+| 899,260, 3 | 0.1 s | 0.3 µs | 9 ns | 1.3 µs | 13 µs | 0.2 ms |
+| 50,000,000, 1 | 7 s | 0.7 µs | 9 ns | 0.8 µs | 15 µs | 0.7 ms |
 
 `read` searches the index whenever the errors in its window leave room for a second place, which is
 why snow slows it. A firm fix also takes a little longer when it has waiting marks to judge, up to a
-window of them.
+window of them. A mark after a turn is tracked like any other, and `turn_back` and `reckoned_place`
+take a few nanoseconds on any track.
 
 A track keeps 8 to 16 bytes for each plate, and a tracker 1. Laying out peaks at 25 to 45 on four
 cores. The largest that has been run is 200 million plates, in 140 s and 7 GB. A plan isn't refused
@@ -109,9 +147,9 @@ the same took 80 s to lay out 2 million plates.
 
 ## What's proved and what's tested
 
-The claims are worded in plates and marks, by layout.stet and promises.stet, and hold for every
-plan and every run of marks. A place *fits* if its plates differ from the last window's visible
-marks in no more than the correction limit.
+The claims are worded in plates and marks, by layout.stet, promises.stet and proved.stet, and hold
+for every plan and every run of marks and turns. A place *fits* if its plates differ from the
+window's visible marks in no more than the correction limit.
 
 Proved of `lay_out`:
 - The plates are the register's, and `distance` is exactly the fewest plates in which two windows
@@ -121,34 +159,40 @@ Proved of `lay_out`:
   gets the first that does. A refusal's reason is true, and `:too_long` has the longest length that
   would do.
 
-Proved of `locate`, and of `read` for the marks since the last restart:
+Proved of `locate`, and of `read` for the tracker's window, however often the vehicle turned in it:
 - A full window with no more misread and hidden marks than the limit gives the exact position and
   direction, and that fix is firm.
 - However many marks are hidden, no wrong place is given while the misread ones are within the
   limit.
 - The answer is a fix just when one place fits, with the right counts of misread and hidden marks.
   It's `:several_fit` just when more do, and `:nothing_fits` just when none fits a full window. So
-  `read` and `locate` always agree.
+  with no turns, `read` and `locate` always agree.
 - A fix is firm just when twice its misread marks, plus its hidden ones, are less than the distance.
 
 Proved of the tracker:
-- After a fix, a mark that leaves the next place along within the limit takes no search. After a
-  firm fix, the next mark judges at most its own plate. No mark allocates.
+- Its window is the different plates read most recently since the last restart, each with its newest
+  mark. A fix gives the plate just read.
+- After a fix, a mark that leaves the next place along within the limit takes no search, even after
+  a turn. After a firm fix, the next mark judges at most its own plate. No mark allocates.
+- A turn, or asking for the reckoned place, runs no loop and doesn't allocate.
 - A mark is judged once, by the first firm fix that has it in its window, against the plate where
   that fix puts it. A wrong reading lengthens that plate's run, and a right one ends it. The report
   lists just the plates whose runs are long enough, in order.
-- A hidden mark, a fix that isn't firm, an unknown answer or a restart changes no run, and a restart
-  drops the marks that were waiting.
+- A hidden mark, a fix that isn't firm, an unknown answer, a turn or a restart changes no run. A
+  turn keeps the marks that were waiting, and a restart drops them.
 - No plate is blamed or cleared while the window has as many hidden marks as the distance. While the
-  misread marks are within the limit, none is unless it's in the window that was just passed.
+  misread marks are within the limit, none is unless it's in the window.
+- The reckoned place is set, carried, turned, counted and dropped just as described above. While
+  the misread marks are within the limit, a firm fix sets it to the true place, and no mark loses or
+  misplaces one that was right, whatever is hidden.
 
-`lay_out`, `locate` and `read` are also proved to end, and never to panic.
+`lay_out`, `locate`, `read`, `turn_back` and `reckoned_place` are also proved to end, and never to
+panic.
 
 Where the proofs stop:
-- They can't know where the vehicle is. "Exact" and "wrong" suppose that the window's marks came
-  from plates in a row, which is why the caller has to restart after a turn or a missed plate. With
-  more misread marks than the limit a fix can be wrong, and if it's firm, the wrong plates are
-  judged.
+- They can't know where the vehicle is. "Exact" and "wrong" suppose that the caller told of
+  every turn and missed no plate. With more misread marks than the limit a fix can be wrong, and if
+  it's firm, the wrong plates are judged and the reckoned place is wrong too.
 - They don't cover running out of memory, or how long anything takes.
 
 Checked at run time: that a position given to `plate` is on the track, and that a window, a
@@ -158,11 +202,13 @@ Only tested:
 - The register's feedback rule, and which registers a plan tries, since the claims use the code's
   own. The standard registers' first plates are pinned, so a plan's plates can't change unnoticed.
 - That the report takes three passes by default.
-- Speed. test/cheap_tracking.stet checks that a tracked mark is far quicker than a search, and a
-  search far quicker than a scan. On tracks of about 1 to 5 million plates, it also checks that
-  drifts and deep snow never make a search slower than a scan. Nothing checks the speed of laying
-  out.
+- Speed. test/cheap_tracking.stet checks that a tracked mark is far quicker than a search, with or
+  without turns, and a search far quicker than a scan. On tracks of about 1 to 5 million plates, it
+  also checks that drifts and deep snow never make a search slower than a scan. Nothing checks the
+  speed of laying out.
 
 The tests also compare the answers with plain versions that look at every window and every pair.
 test/snow.stet does that for readings in snow, on tracks of up to 1,100,000 plates.
 streaks.tests works out the report mark by mark, for runs in any weather.
+stretch.tests compares the answers, the report and the reckoned place with those of a tracker that
+keeps every crossing, through turns, slips and restarts.
