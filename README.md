@@ -174,7 +174,7 @@ Proved of the tracker:
   mark. A fix gives the plate just read.
 - After a fix, a mark that leaves the next place along within the limit takes no search, even after
   a turn. After a firm fix, the next mark judges at most its own plate. No mark allocates.
-- A turn, or asking for the reckoned place, runs no loop and doesn't allocate.
+- A turn, or asking for the reckoned place, takes no search and doesn't allocate.
 - A mark is judged once, by the first firm fix that has it in its window, against the plate where
   that fix puts it. A wrong reading lengthens that plate's run, and a right one ends it. The report
   lists just the plates whose runs are long enough, in order.

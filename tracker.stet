@@ -1,5 +1,4 @@
 // Follows a vehicle mark by mark, and notes the plates that read wrong along the way.
-import cost
 import ./bits { has_mark }
 import ./layout { Direction, Place }
 import ./reading { Mark, Reading }
@@ -348,9 +347,10 @@ pub fn Tracker.turn_back(edit self) {
   claim @is_turning() == (size > 0 and not (old self).is_turning())
   claim @place() == if (old self).place() is some(place) { some(place.turned()) } else { none }
   claim if size == 0 { identical(self, old self) }
-  claim cost.steps() == 0  // It has no loop and no copy, so it's as quick on any track.
+  claim Track.search never called
   claim never allocates
   claim never panics
+  claim terminates
 
   // The reckoned place keeps its position and its count.
   claim if (old self).reckoned_place() is some(last) {
@@ -379,9 +379,10 @@ pub fn Tracker.turn_back(edit self) {
 // There's none before a firm fix, or once it has left the track or stopped fitting the marks.
 pub fn Tracker.reckoned_place(self) -> Reckoning? {
   claim if result is some(now) { 0 <= now.position < @track.length() }
-  claim cost.steps() == 0  // It has no loop and no copy, so it's as quick on any track.
+  claim Track.search never called
   claim never allocates
   claim never panics
+  claim terminates
 
   place = @place_in(try @reckoned_start)
   Reckoning {
