@@ -1,7 +1,11 @@
 # Notes
 
 ## Open questions about the spec
-None.
+- **May lengthening leave a line with less protection than its plan asked for?** The ticket says
+  that any number of plates will do, and names only the refusal for too many plates. But a longer
+  line can have a smaller distance, and rule 5 and SPEC.md say that a track too long for the
+  requested protection is refused. Rule 5 is kept, so such a lengthening is refused as too long.
+  None of the ticket's cases falls below its plan's protection.
 
 ## Rules that must always hold
 1. A full window whose misread and hidden plates are within the correction limit gives my exact
@@ -11,6 +15,7 @@ None.
 3. When more than one place fits what I read, or none does, I'm told that it's unknown.
 4. The distance that a track reports is the true one, between all its windows in both directions.
 5. I never get a track with less protection than I asked for: one that's too long is refused.
+   A lengthened track is held to the protection of the plan that its line was first laid out from.
 6. The same plan always gives the same plates, since they're bolted to the ground.
 7. A plate is reported just when it read wrong on enough passes in a row, counting only the passes
    on which it was visible in the window of a firm fix. This supposes that the firm fixes were
@@ -25,6 +30,8 @@ None.
 12. The reckoned place changes no answer, and never blames or clears a plate.
 13. A run with no turns gets the answers that `locate` gives for its marks, and rule 7's report.
 14. A turn, or asking for the reckoned place, takes the same small amount of work on any track.
+15. Lengthening never changes or moves a plate that's already laid.
+16. Lengthening in several steps gives the same track as lengthening by their sum at once.
 
 ## Other rules
 - A hidden plate counts as one whole error against the correction limit.
@@ -46,11 +53,14 @@ None.
 - A long damaged stretch may be reported by its two ends alone.
 - A patterned register of one's own may be slow to lay out, and a plan isn't refused for its memory.
 - "Too long" means too long for the registers that were tried. Another register may go further.
+  Lengthening tries only the track's own, and its refusal counts the plates of the whole line.
+- Lengthening may lower the distance and the correction limit, as far as the plan's protection.
+- A lengthening past 2^31 - 1 plates is refused for that, even if it would also lack protection.
 - A window has at most 64 marks, so that it fits a machine word, and a track at most 2^31 - 1
   plates, so that the index can use 32-bit offsets.
 - Less than a full window is always unknown, even if only one place would fit it.
 - The track has two ends, and isn't a loop.
 - One right reading in the window of a firm fix takes a plate off the report, so one that's only
   sometimes wrong comes and goes.
-- Asking for a plate that's off the track, or giving a window, a protection or a count of passes
-  that's outside its type, is the caller's mistake, and panics.
+- Asking for a plate that's off the track, lengthening by a negative number, or giving a window, a
+  protection or a count of passes that's outside its type, is the caller's mistake, and panics.
