@@ -1,4 +1,4 @@
-// Lays out a track, or refuses to.
+// Lays out a track or lengthens one, or refuses to.
 part certainty, locate, promises, proofs/answers, proofs/plans, proofs/search
 
 import ./bits { bits_count_marks, disjoint_counts, has_mark, is_within, same_marks_are_equal }
@@ -47,13 +47,14 @@ Refusal is Shown {
   }
 }
 
-// `distance` is the fewest marks in which any two windows differ, whichever way each is read. A
-// copy of a Track shares its plates and its index.
+// `distance` is the fewest marks in which any two windows differ, whichever way each is read.
+// `protection` is what its plan asked for. A copy of a Track shares its plates and its index.
 pub type Track {
   internal readonly row: Frozen<Row>,
   index: Frozen<Index>,
   pub readonly register: Register,
   pub readonly distance: Int,
+  protection: Size,
 } where distance >= 1
   claim @register == @row.register and identical(@index.row, @row)
   // The distance is the true one.
@@ -117,7 +118,8 @@ pub fn Track.lay_out(plan: Plan) -> Track fails Refusal {
           proof less_stays_apart(row.layout(), row.layout(), measured - 1, radius)
           prove plan.is_met_by(register, length)
           index = Frozen.of(Index.new(row, correctable(measured)))
-          return Track { row: Frozen.of(row), index, register, distance: measured }
+          protection = plan.protection
+          return Track { row: Frozen.of(row), index, register, distance: measured, protection }
         }
         :too_close(kept) => clear_length = kept
       }
@@ -146,6 +148,15 @@ fn early_clash(register: Register, length: Length, window: Window, radius: Size)
   }
 
   none
+}
+
+// Makes a track with `count` more plates after this one's last, and measures the whole line. It's
+// refused as `:too_long` if it would have less protection than the line's plan asked for.
+pub fn Track.lengthen(self, count: Int) -> Track fails Refusal {
+  require count >= 0
+
+  length = @length().checked_add(count) else fail :over_max_length
+  Track.lay_out(Plan { length, protection: @protection, window: @window(), register: @register })
 }
 
 pub fn Track.length(self) -> Int { @row.length }

@@ -1,4 +1,6 @@
 import ./plain
+import ./tracker { Tracker }
+import ./weather { long_track, read_route, span }
 
 fn pattern(track: Track) -> Text {
   List.filled_by(track.length(), at => if track.plate(at) is :long { "#" } else { "." }).join("")
@@ -104,4 +106,91 @@ test "lengths and protections that no track could have are refused" {
     length: 64,
     protection: each(31, 32, 1 << 56),
   }) fails :too_much_protection
+}
+
+fn sizes(track: Track) -> (Int, Int, Int) {
+  (track.length(), track.distance, track.correction_limit())
+}
+
+fn firm_fix(position: Int, direction: Direction, misread: Int = 0, hidden: Int = 0) -> Answer {
+  :found(Fix { position, direction, misread, hidden, is_firm: true })
+}
+
+test "a lengthened track keeps the old plates, and locates the new ones" {
+  short = long_track()
+  long = short.lengthen(2000)
+  expect sizes(long) == (12_000, 11, 5)
+  expect pattern(long).starts_with(pattern(short))
+
+  marks = span(11_936, 11_999).map(at => long.plate(at))
+  expect long.locate(marks) == firm_fix(11_999, :forward)
+  expect short.length() == 10_000 and short.locate(marks) == :unknown(:nothing_fits)
+}
+
+test "a tracker finds its place across the join" {
+  track = long_track().lengthen(2000)
+  var homeward = Tracker.new(track), outward = Tracker.new(track)
+  expect read_route(edit homeward, span(10_030, 9967)).last() == firm_fix(9967, :backward)
+  expect read_route(edit outward, span(9967, 10_030), span(9998, 10_000), [10_001, 10_002]).last()
+    == firm_fix(10_030, :forward, misread: 3, hidden: 2)
+}
+
+test "a tracker on the old track goes on as it was" {
+  var tracker = Tracker.new(long_track())
+  _ = read_route(edit tracker, span(9900, 9998))
+  long = tracker.track.lengthen(2000)
+  expect tracker.read(long.plate(9999)) == firm_fix(9999, :forward)
+  expect tracker.read(long.plate(10_000)) == :unknown(:nothing_fits)
+}
+
+test "a line is measured afresh each time that it's lengthened" {
+  first = Track.lay_out(Plan { length: 300, protection: 4 })
+  second = first.lengthen(700)
+  third = second.lengthen(1000)
+  expect [first, second, third].map(sizes) == [(300, 16, 7), (1000, 14, 6), (2000, 11, 5)]
+
+  at_once = first.lengthen(1700)
+  expect pattern(at_once) == pattern(third) and sizes(at_once) == sizes(third)
+}
+
+test "lengthening keeps the standard register that a plan got" {
+  short = Track.lay_out(Plan { length: 500, protection: 2, window: 32 })
+  expect short.register == Register { taps: 0xbf28_78ec, seed: 0x4c83_10bd } and short.distance == 5
+
+  count = each(500, 0)
+  long = short.lengthen(count)
+  expect long.register == short.register and long.window() == 32
+  expect sizes(long) == (500 + count, 5, 2) and pattern(long).starts_with(pattern(short))
+}
+
+test "lengthening keeps a register of one's own" {
+  register = Register { taps: 0xa5c5_3f3c, seed: 12_345 }
+  short = Track.lay_out(Plan { length: 200, protection: 3, window: 48, register })
+  long = short.lengthen(800)
+  expect sizes(short) == (200, 10, 4) and sizes(long) == (1000, 8, 3)
+  expect long.register == register and long.window() == 48
+}
+
+test "a line can't be lengthened past the most plates that a track can have" {
+  expect long_track().lengthen(each(2_147_473_648, Int.max_value())) fails :over_max_length
+}
+
+test "a line can't be lengthened past its plan's protection" {
+  register = Track.lay_out(Plan { length: 1560, protection: 7 }).register
+  short = Track.lay_out(Plan { length: 1000, protection: 7, register })
+  expect sizes(short.lengthen(560)) == (1560, 15, 7)
+  expect short.lengthen(each(561, max_length - 1000)) fails :too_long(1560)
+  expect short.lengthen(0).lengthen(560).lengthen(1) fails :too_long(1560)
+}
+
+test "lengthening is refused even if another register would do" {
+  short = Track.lay_out(Plan { length: 89, protection: 2, window: 32 })
+  expect short.lengthen(11) fails :too_long(89)
+  expect Track.lay_out(Plan { length: 100, protection: 2, window: 32 }).length() == 100
+}
+
+test "a line can't be lengthened until its windows repeat, even with no protection" {
+  repeating = Register { taps: 0b10_0100_0000, seed: 1 }
+  short = Track.lay_out(Plan { length: 1000, protection: 0, register: repeating })
+  expect short.lengthen(87) fails :too_long(1023 + 63)
 }
