@@ -1,6 +1,6 @@
 import ./plain
 import ./tracker { Tracker }
-import ./weather { long_track, read_route, span }
+import ./weather { UsefulWindow, long_track, read_route, span }
 
 fn pattern(track: Track) -> Text {
   List.filled_by(track.length(), at => if track.plate(at) is :long { "#" } else { "." }).join("")
@@ -193,4 +193,43 @@ test "a line can't be lengthened until its windows repeat, even with no protecti
   repeating = Register { taps: 0b10_0100_0000, seed: 1 }
   short = Track.lay_out(Plan { length: 1000, protection: 0, register: repeating })
   expect short.lengthen(87) fails :too_long(1023 + 63)
+}
+
+// A track's plates and distance, or why it was refused.
+type Lengthened = laid(List<Bool>, Int) | refused(Refusal)
+
+fn lengthen_in_steps(first: Track, counts: [Int]) -> Lengthened {
+  var track = first
+  for count in counts {
+    track = track.lengthen(count) catch reason { return :refused(reason) }
+  }
+
+  :laid(List.filled_by(track.length(), at => track.plate(at) is :long), track.distance)
+}
+
+type SmallProtection = Int where 0 <= it <= 4
+
+test "lengthening, in steps or at once, is refused just when the whole line falls short" (
+  which: u8,
+  window: UsefulWindow,
+  protection: SmallProtection,
+  first_count: u8,
+  second_count: u8,
+) {
+  register = standard_registers[which % 8]
+  if plain.distance(plain.plates(register, window), window) <= 2 * protection { return }
+  short = Track.lay_out(Plan { length: window, protection, window, register })
+  count = Int(first_count) + second_count
+  at_once = lengthen_in_steps(short, [count])
+  expect lengthen_in_steps(short, [first_count, second_count]) == at_once
+
+  plates = plain.plates(register, window + count)
+  if at_once is :refused(:too_long(longest)) {
+    expect window <= longest < plates.size
+    expect plain.distance(plates[..longest], window) > 2 * protection
+    expect plain.distance(plates[..longest + 1], window) <= 2 * protection
+  } else {
+    true_distance = plain.distance(plates, window)
+    expect at_once == :laid(plates, true_distance) and true_distance > 2 * protection
+  }
 }

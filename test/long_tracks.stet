@@ -1,5 +1,5 @@
 // Runs tracks that are too long for the ordinary tests through the built package.
-import railmarks { Direction, Fix, Mark, Plan, Track, Tracker }
+import railmarks { Direction, Fix, Mark, Plan, Track, Tracker, max_length }
 import random
 
 data Broken { rule: Text }
@@ -57,6 +57,26 @@ fn check_longest(protection: Size, longest: Int) -> Track {
   Track.lay_out(Plan { length: longest, protection })
 }
 
+// Lays out the first half of a track that's as long as its protection allows, and adds the rest.
+fn check_lengthening(whole: Track, protection: Size) -> Track {
+  half = Track.lay_out(Plan { length: whole.length() / 2, protection, register: whole.register })
+  track = half.lengthen(whole.length() - half.length())
+  check(track.length() == whole.length(), "the new plates are added")
+  check(track.distance == whole.distance, "the distance is the whole line's")
+  for position in 0..half.length() {
+    check(track.plate(position) == half.plate(position), "no plate that's laid is changed")
+  }
+
+  var refused_at = 0
+  _ = track.lengthen(max_length - track.length()).length() catch :too_long(allowed) {
+    refused_at = allowed
+    0
+  }
+
+  check(refused_at == whole.length(), "a line keeps its plan's protection")
+  track
+}
+
 fn main() {
   medium = check_longest(5, 28_171)
   check(medium.distance == plain_distance(medium), "the distance is the true one")
@@ -64,7 +84,8 @@ fn main() {
   check(longer.distance == plain_distance(longer), "the distance is the true one")
   check(longer.distance <= 10, "a refusal has a reason")
 
-  for track in [medium, check_longest(4, 225_105), check_longest(3, 988_232)] {
+  long = check_longest(3, 988_232)
+  for track in [medium, check_longest(4, 225_105), long, check_lengthening(long, 3)] {
     for direction in Direction.all { drive_at_the_limit(track, direction) }
   }
 }
