@@ -1,9 +1,28 @@
-// The tracker's claims go by its `marks`. This proves that, after any marks and turns, those end
-// with the window that a caller means: the different plates read most recently, each with its
-// newest mark.
+// Claims about several calls. These functions are only here to be proved, and make the real calls.
 import ./reading { Mark }
+import ./track { Track }
 import ./tracker { Tracker }
 
+// Two lengthenings give the same track as one by their sum, or are refused just when it is. That
+// track is like any other, so the same goes for more steps.
+pub fn steps_add_up(track: Track, first: Int, second: Int) -> ProofOnly<Bool> {
+  require first >= 0, 0 <= second <= Int.max_value() - first
+  claim result
+
+  in_steps: Track? = track.lengthen(first).lengthen(second) catch _ { none }
+  at_once: Track? = track.lengthen(first + second) catch _ { none }
+  prove (in_steps is none) == (at_once is none)
+  prove if in_steps is some(a) and at_once is some(b) {
+    a.layout() == b.layout() and a.planned_protection() == b.planned_protection()
+  }
+
+  prove if in_steps is some(a) and at_once is some(b) { a.distance == b.distance }
+  proof_only(identical(in_steps, at_once))
+}
+
+// The tracker's claims go by its `marks`. The rest proves that, after any marks and turns, those
+// end with the window that a caller means: the different plates read most recently, each with its
+// newest mark.
 pub type Move = read(Mark) | turn_back
 
 // Plates are numbered here from the first that's read on a run with no turns. The vehicle stands
@@ -59,7 +78,7 @@ pub spec fn is_window_of(moves: [Move], marks: [Mark], ahead: Int, window: Int) 
   }
 }
 
-// This is only here to be proved. It makes the real calls, for any moves since a restart.
+// This holds for any moves since a restart.
 pub fn window_is_newest_marks(edit tracker: Tracker, moves: [Move]) {
   claim is_window_of(moves, tracker.marks, tracker.ahead(), tracker.track.window())
 

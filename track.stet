@@ -59,16 +59,26 @@ pub type Track {
   claim @register == @row.register and identical(@index.row, @row)
   // The distance is the true one.
   claim @layout().has_distance(@distance)
+  claim @distance > 2 * @protection
 
 // The track's plates, as the claims describe them.
 pub spec fn Track.layout(self) -> Layout {
   Layout { register: @register, length: @length(), window: @window() }
 }
 
+// The protection that the line's plan asked for, however often it has been lengthened since.
+pub spec fn Track.planned_protection(self) -> Int { @protection }
+
+// Whether the line would have that protection if it had this many plates.
+pub spec fn Track.is_protected_at(self, length: Int) -> Bool {
+  @layout().with_length(length).keeps_apart(2 * @protection)
+}
+
 // Generates the plates and measures them. The same plan always gives the same plates, and a longer
 // track from the same register begins with the plates of a shorter one.
 pub fn Track.lay_out(plan: Plan) -> Track fails Refusal {
   claim if succeeds { result.correction_limit() >= plan.protection }
+  claim if succeeds { result.planned_protection() == plan.protection }
   claim if succeeds {
     result.length() == plan.length and result.window() == plan.window
   }
@@ -154,9 +164,37 @@ fn early_clash(register: Register, length: Length, window: Window, radius: Size)
 // refused as `:too_long` if it would have less protection than the line's plan asked for.
 pub fn Track.lengthen(self, count: Int) -> Track fails Refusal {
   require count >= 0
+  spec total = @length() + count
+
+  claim if succeeds { result.layout() == @layout().with_length(total) }
+  claim if succeeds {
+    result.correction_limit() >= result.planned_protection() == @planned_protection()
+  }
+
+  // No plate that's already laid is changed or moved.
+  claim if succeeds {
+    every position in 0..@length() { result.plate(position) == @plate(position) }
+  }
+
+  // It's refused just when the line would have too many plates or too little protection.
+  claim if total > max_length {
+    fails :over_max_length
+  } else {
+    succeeds == @is_protected_at(total)
+  }
+
+  claim if fails and total <= max_length { fails :too_long(_) }
+  claim if fails :too_long(longest) {
+    @length() <= longest < total and @is_protected_at(longest) and not @is_protected_at(longest + 1)
+  }
+
+  claim never panics
+  claim terminates
 
   length = @length().checked_add(count) else fail :over_max_length
-  Track.lay_out(Plan { length, protection: @protection, window: @window(), register: @register })
+  plan = Plan { length, protection: @protection, window: @window(), register: @register }
+  proof laid_part_is_allowed(self, plan)
+  Track.lay_out(plan)
 }
 
 pub fn Track.length(self) -> Int { @row.length }

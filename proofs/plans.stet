@@ -18,3 +18,18 @@ proof fn window_is_not_enough(plan: Plan) {
       and plates.differences(outward, homeward) <= plan.window
   }
 }
+
+// The plan for a longer line allows the plates that are already laid.
+proof fn laid_part_is_allowed(track: Track, plan: Plan) {
+  require plan.register == track.register, plan.window == track.window()
+  require plan.protection == track.protection
+  claim every length: Int { plan.allows(length) == track.is_protected_at(length) }
+  claim every length: Int {
+    if length <= track.length() { plan.allows(length) }
+  } by {
+    if length <= track.length() {
+      plates = track.layout()
+      less_stays_apart(plates, plates.with_length(length), track.distance - 1, 2 * plan.protection)
+    }
+  }
+}
