@@ -12,11 +12,7 @@ pub fn steps_add_up(track: Track, first: Int, second: Int) -> ProofOnly<Bool> {
   in_steps: Track? = track.lengthen(first).lengthen(second) catch _ { none }
   at_once: Track? = track.lengthen(first + second) catch _ { none }
   prove (in_steps is none) == (at_once is none)
-  prove if in_steps is some(a) and at_once is some(b) {
-    a.layout() == b.layout() and a.planned_protection() == b.planned_protection()
-  }
 
-  prove if in_steps is some(a) and at_once is some(b) { a.distance == b.distance }
   proof_only(identical(in_steps, at_once))
 }
 

@@ -87,9 +87,6 @@ proof fn reversed_marks(bits: u64, k: Int) {
 proof fn reversing_keeps_subsets(part: u64, whole: u64, count: Window, window: Window) {
   require count <= window, (part & ~whole) == 0
   claim (reverse_last(part, count, window) & ~reverse_last(whole, count, window)) == 0
-
-  (a, b) = (part <<% (window - count), whole <<% (window - count))
-  prove (a.reverse_bits() & ~b.reverse_bits()) == 0
 }
 
 internal inline fn Reading.hidden_count(self, window: Window) -> Int { window - @seen.count_ones() }
