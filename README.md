@@ -41,9 +41,10 @@ give a wrong position and blame sound plates.
 | Call | What it does |
 |-|-|
 | `Track.lay_out(plan)` | Generates and measures a track. A `Plan` has a `length`, a `protection`, and optionally a `window` (up to 64, the default) and a `register`. It fails with `:too_long(longest)`, or another `Refusal`. |
+| `track.lengthen(count)` | A new track with that many more plates after this one's last. It fails with `:too_long(longest)` or `:over_max_length`. |
 | `track.plate(position)` | The plate to fit there, `:long` or `:short`. Positions start at 0. |
 | `track.distance`, `track.correction_limit()` | What was measured. The limit is at least the plan's protection. |
-| `track.register` | The register that was used. Name it in a longer plan to extend a line, since a plan without one may get other plates. |
+| `track.register` | The register that was used. |
 | `track.locate(marks)` | Looks up the last window of these marks, oldest first. |
 | `tracker.read(mark)` | Takes one more mark, and gives an answer, usually without a search. With no turns, it's the same as `locate`'s. |
 | `tracker.turn_back()` | Says that the next mark is from the plate just read, crossed the other way. |
@@ -57,6 +58,24 @@ the `misread` and `hidden` marks, and `is_firm`. Or it's `:unknown` with a reaso
 
 demo/main.stet drives a railcar through a winter's weather, turning at each terminus and reckoning
 its way through a drift. Build it with `stet build demo/main.stet -o tmp/demo`, and run `tmp/demo`.
+
+## Lengthening a line
+
+```stet
+track = Track.lay_out(Plan { length: 10_000, protection: 5 })
+longer = track.lengthen(2_000)  // 12,000 plates, of which the first 10,000 are track's.
+var tracker = Tracker.new(longer)
+```
+
+The new track has the old one's register and window, so the plates that are down stay where they
+are. It's a track like any other, and can be lengthened again, in steps or at once. The old track
+and its trackers go on as they were, so a vehicle needs a new tracker for the new plates.
+
+The whole line is measured afresh, which takes as long as laying it out from that register. So
+**the correction limit can fall, but never below the protection that the line's plan asked for.** A
+line that would have less is refused with `:too_long(longest)`, where `longest` counts the old
+plates too. That can be less than the sizes below, since the register can't change. A line of more
+than `max_length` plates is refused with `:over_max_length`.
 
 ## When to turn, and when to restart
 
@@ -159,6 +178,15 @@ Proved of `lay_out`:
   gets the first that does. A refusal's reason is true, and `:too_long` has the longest length that
   would do.
 
+Proved of `lengthen`:
+- The new track has the old one's register and window, and just that many more plates. Every old
+  plate is the same, at the same position.
+- Its `distance` is exactly that of the whole line, and its correction limit is at least the
+  protection of the line's first plan. All that's proved below holds for it too.
+- It's refused just when the line would have too many plates or lack that protection. The reason is
+  true, and `:too_long` has the longest line that would do.
+- Lengthening in steps gives the same track as lengthening by their sum, or else both are refused.
+
 Proved of `locate`, and of `read` for the tracker's window, however often the vehicle turned in it:
 - A full window with no more misread and hidden marks than the limit gives the exact position and
   direction, and that fix is firm.
@@ -186,8 +214,8 @@ Proved of the tracker:
   the misread marks are within the limit, a firm fix sets it to the true place, and no mark loses or
   misplaces one that was right, whatever is hidden.
 
-`lay_out`, `locate`, `read`, `turn_back` and `reckoned_place` are also proved to end, and never to
-panic.
+`lay_out`, `lengthen`, `locate`, `read`, `turn_back` and `reckoned_place` are also proved to end,
+and never to panic.
 
 Where the proofs stop:
 - They can't know where the vehicle is. "Exact" and "wrong" suppose that the caller told of
@@ -195,8 +223,8 @@ Where the proofs stop:
   it's firm, the wrong plates are judged and the reckoned place is wrong too.
 - They don't cover running out of memory, or how long anything takes.
 
-Checked at run time: that a position given to `plate` is on the track, and that a window, a
-protection or a count of passes is within its type.
+Checked at run time: that a position given to `plate` is on the track, that a count given to
+`lengthen` isn't negative, and that a window, a protection or a count of passes is within its type.
 
 Only tested:
 - The register's feedback rule, and which registers a plan tries, since the claims use the code's
@@ -205,7 +233,7 @@ Only tested:
 - Speed. test/cheap_tracking.stet checks that a tracked mark is far quicker than a search, with or
   without turns, and a search far quicker than a scan. On tracks of about 1 to 5 million plates, it
   also checks that drifts and deep snow never make a search slower than a scan. Nothing checks the
-  speed of laying out.
+  speed of laying out or lengthening.
 
 The tests also compare the answers with plain versions that look at every window and every pair.
 test/snow.stet does that for readings in snow, on tracks of up to 1,100,000 plates.
