@@ -166,23 +166,24 @@ the same took 80 s to lay out 2 million plates.
 
 ## What's proved and what's tested
 
-The claims are worded in plates and marks, by layout.stet, promises.stet and proved.stet, and hold
-for every plan and every run of marks and turns. A place *fits* if its plates differ from the
-window's visible marks in no more than the correction limit.
+The claims are in layout.stet, promises.stet and proved.stet, and beside the functions that they
+describe. They hold for every plan and every sequence of marks and turns. Below, *the limit* is the
+correction limit, and a place *fits* if its plates differ from the window's visible marks in no more
+than the limit.
 
 Proved of `lay_out`:
 - The plates are the register's, and `distance` is exactly the fewest plates in which two windows
-  differ, in both directions. The correction limit is the most that it allows, and at least the
+  differ, in both directions. The limit is the most that this distance allows, and at least the
   plan's protection.
-- A plan of a valid length is accepted just when one of its registers gives that protection, and it
-  gets the first that does. A refusal's reason is true, and `:too_long` has the longest length that
-  would do.
+- A plan tries the register that it names, or else the standard ones. If its length is valid, it's
+  accepted just when one of those gives its protection, and it gets the first that does.
+- A refusal's reason is true, and `:too_long` has the longest length that those registers allow.
 
 Proved of `lengthen`:
-- The new track has the old one's register and window, and just that many more plates. Every old
-  plate is the same, at the same position.
-- Its `distance` is exactly that of the whole line, and its correction limit is at least the
-  protection of the line's first plan. All that's proved below holds for it too.
+- The new track has the old one's register and window, and just the number of extra plates that you
+  asked for. Every old plate is the same, at the same position.
+- Its `distance` is exactly that of the whole line, and its limit is at least the protection of the
+  line's first plan. All that's proved below holds for it too.
 - It's refused just when the line would have too many plates or lack that protection. The reason is
   true, and `:too_long` has the longest line that would do.
 - Lengthening in steps gives the same track as lengthening by their sum, or else both are refused.
@@ -200,31 +201,39 @@ Proved of `locate`, and of `read` for the tracker's window, however often the ve
 Proved of the tracker:
 - Its window is the different plates read most recently since the last restart, each with its newest
   mark. A fix gives the plate just read.
-- After a fix, a mark that leaves the next place along within the limit takes no search, even after
-  a turn. After a firm fix, the next mark judges at most its own plate. No mark allocates.
-- A turn, or asking for the reckoned place, takes no search and doesn't allocate.
-- A mark is judged once, by the first firm fix that has it in its window, against the plate where
-  that fix puts it. A wrong reading lengthens that plate's run, and a right one ends it. The report
-  lists just the plates whose runs are long enough, in order.
-- A hidden mark, a fix that isn't firm, an unknown answer, a turn or a restart changes no run. A
-  turn keeps the marks that were waiting, and a restart drops them.
-- No plate is blamed or cleared while the window has as many hidden marks as the distance. While the
-  misread marks are within the limit, none is unless it's in the window.
-- The reckoned place is set, carried, turned, counted and dropped just as described above. While
-  the misread marks are within the limit, a firm fix sets it to the true place, and no mark loses or
-  misplaces one that was right, whatever is hidden.
+- Once it has a fix, it follows the vehicle with no search, even through turns, while the window's
+  misread and hidden marks stay within the limit. After a firm fix, the next mark judges at most its
+  own plate. A turn, or asking for the reckoned place, takes no search.
+- Each plate has a count of its wrong passes in a row. The report lists, in order, just the plates
+  whose counts have reached `passes`.
+- A mark waits for the first firm fix that has it in its window, and is then judged once, against
+  the plate where that fix puts it. A wrong mark adds 1 to that plate's count, up to 255, and a
+  right one clears it. A turn keeps the marks that are waiting, and a restart drops them.
+- A hidden mark, a fix that isn't firm, an unknown answer, a turn or a restart changes no plate's
+  count.
+- No plate is blamed or cleared while the window has at least as many hidden marks as the distance.
+  While the misread marks are within the limit, only plates in the window are blamed or cleared.
+- The reckoned place is set, carried, turned, counted and dropped as "How far to trust a reckoned
+  place" says. While the misread marks are within the limit, a firm fix sets it to the true place,
+  and once it's right, no amount of snow loses or misplaces it.
 
 `lay_out`, `lengthen`, `locate`, `read`, `turn_back` and `reckoned_place` are also proved to end,
-and never to panic.
+and never to panic, given arguments that pass the checks at run time below.
 
 Where the proofs stop:
-- They can't know where the vehicle is. "Exact" and "wrong" suppose that the caller told of
-  every turn and missed no plate. With more misread marks than the limit a fix can be wrong, and if
-  it's firm, the wrong plates are judged and the reckoned place is wrong too.
+- They can't know where the vehicle is. They suppose that the caller told of every turn and missed
+  no plate, and that the whole window is on this track. So they don't cover a tracker of the old
+  track on a lengthened line's new plates, where it can give a firm fix that's wrong.
+- With more misread marks than the limit, a fix can be wrong. If it's firm, the wrong plates are
+  judged, and the reckoned place is wrong too.
 - They don't cover running out of memory, or how long anything takes.
 
-Checked at run time: that a position given to `plate` is on the track, that a count given to
-`lengthen` isn't negative, and that a window, a protection or a count of passes is within its type.
+Checked by the compiler: that `read`, `turn_back` and `reckoned_place` don't allocate. That's for
+this package's own build, and isn't checked for a program that imports it, or for JavaScript.
+
+Checked at run time, with a panic: that a position given to `plate` is on the track, that a count
+given to `lengthen` isn't negative, and that a window, a protection or a count of passes is within
+its type.
 
 Only tested:
 - The register's feedback rule, and which registers a plan tries, since the claims use the code's
