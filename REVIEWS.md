@@ -34,7 +34,7 @@ default window and register unless they say otherwise.
 4. **An old tracker can give a firm, wrong fix on the new plates, with nothing misread.** Lay out
    100 plates with protection 2, lengthen it by 1,000,000, and drive a tracker of the old track
    forward over the whole line. At plate 571470 it gives a firm fix at 6, backward, with 10 misread.
-   It's rare: 4 marks in that million, and none on 16 other lengthened lines.
+   It's rare: 4 marks in that million, and none on 17 other lengthened lines.
 5. **The report can miss faulty plates.** On 10,000 plates with protection 5, three passes reported
    73 of 98 bent plates with a tenth of the marks hidden, 1 with a fifth, and none with 30%. Plates
    5000 to 5029, all wrong, are reported as 5000 to 5004 and 5025 to 5029.
