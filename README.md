@@ -201,7 +201,7 @@ Proved of `locate`, and of `read` for the tracker's window, however often the ve
 Proved of the tracker:
 - Its window is the different plates read most recently since the last restart, each with its newest
   mark. A fix gives the plate just read.
-- Once it has a fix, it follows the vehicle with no search, even through turns, while the window's
+- Once a fix is right, it follows the vehicle with no search, even through turns, while the window's
   misread and hidden marks stay within the limit. After a firm fix, the next mark judges at most its
   own plate. A turn, or asking for the reckoned place, takes no search.
 - Each plate has a count of its wrong passes in a row. The report lists, in order, just the plates
