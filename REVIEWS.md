@@ -46,3 +46,49 @@ default window and register unless they say otherwise.
 8. **A patterned register takes time by the square of the length.** With taps 0x4100000000000000,
    seed 0x34526892984cb0 and protection 0, it took 0.9 s to lay out 250,000 plates, 21 s for
    1 million and 72 s for 2 million. A standard register takes 0.24 s for 1 million.
+
+## 2027-01-09, at 7c524c7: no bug found
+
+### What was tried
+This review looked where the one above didn't, again through a program that imports the package.
+- The same 1,500 random plans and 3.7 million marks in a development build, an ordinary build on one
+  core and on four, a release, JavaScript and WebAssembly. Every answer, reckoned place and report
+  was the same in all of them. That included lengths and protections far out of range.
+- Copies of a tracker in mid-run, 64 vehicles and lengthenings sharing one track across four cores,
+  and 200 trackers on a million plates. None disturbed another, or copied the track.
+- An importer's `stet prove deps` and `stet release` pass. Its attempts to change a track's distance
+  or register, or to swap a tracker's track, don't compile.
+- Rule 9, with every single drift at eight places, and a search for the slowest scattered snow, on
+  tracks of up to 20 million plates. On the five long ones that were also timed against a scan in
+  one direction, a drift took at most a third as long. Scattered snow took up to 0.8 times as long
+  with a standard register, and 1.8 with PRBS23, which is still short of a scan in both directions.
+- Laying out with 300 random registers of degree 10 to 64, at up to a million plates, none of which
+  took a second. Refusals of plans two to four times too long, and with windows of 49 to 63. The
+  slowest took 33 s, for 29 million plates with protection 2.
+- A sensor that's stuck or has long and short swapped, rocking over one plate, wrong plates at both
+  ends of the track, counts past 255, and the benchmark on the shortest tracks and bad arguments.
+
+### More gaps for the owner to decide
+As above, none of these breaks SPEC.md, README.md or NOTES.md.
+
+9. **Two lines usually get the same plates, and a vehicle on the wrong one can't tell.** Lay out a
+   main line of 10,000 plates with protection 5, and a branch of 3,000 with protection 3. Drive the
+   main line's tracker along the branch. All 2,937 full windows give a firm fix on the main line,
+   with nothing misread. README.md doesn't warn of it. With taps 0xa5c53f3c and seed 12345 for the
+   branch, there was no fix at all.
+10. **With a short window, a firm, wrong fix isn't so rare.** README.md calls it "far rarer" than a
+    wrong hint, with no figure. With no snow and one misread more than the limit, these many of
+    100,000 readings gave one. Three standard tracks with windows of 64 gave none.
+
+    | Plates, protection, window | 500, 2, 32 (the ticket's case 4) | 300, 1, 24 | 100, 1, 20 | 40, 1, 16 |
+    |-|-|-|-|-|
+    | Firm and wrong | 10 | 53 | 159 | 2,236 |
+
+    On the first, plates 371 to 402, with 374, 375 and 401 misread, give a firm fix at 495.
+11. **A plate that reads wrong in only one direction is never reported by default.** On the main
+    line of gap 9, shuttle from end to end 100 times, with plate 5000 wrong on all 50 forward trips.
+    It's never listed, even with `passes: 2`, since each trip back clears it. A plate that was hidden
+    on all of 300 passes, as a missing one might be, isn't listed either.
+12. **The report of faulty plates ends with the program.** It outlasts `tracker.restart()`, but a
+    tracker can't be saved, and a new one can't be given old counts. So a vehicle that's switched
+    off after each return trip never reaches three passes, and reports nothing by default.
