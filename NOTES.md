@@ -1,11 +1,7 @@
 # Notes
 
 ## Open questions about the spec
-- **May lengthening leave a line with less protection than its plan asked for?** The ticket says
-  that any number of plates will do, and names only the refusal for too many plates. But a longer
-  line can have a smaller distance, and rule 5 and SPEC.md say that a track too long for the
-  requested protection is refused. Rule 5 is kept, so such a lengthening is refused as too long.
-  None of the ticket's cases falls below its plan's protection.
+None.
 
 ## Rules that must always hold
 1. A full window whose misread and hidden plates are within the correction limit gives my exact
