@@ -2,6 +2,7 @@
 import random
 import ./plain
 import ./reading { Mark }
+import ./register { Register }
 import ./row { Window }
 import ./track { Answer, Plan, Track }
 import ./tracker { Tracker }
@@ -19,6 +20,11 @@ pub fn some_track(window: Window, length: Int) -> Track {
 
 // Its distance is 11.
 pub fn long_track() -> Track { Track.lay_out(Plan { length: 10_000, protection: 5 }) }
+
+// A branch from the same register as `long_track`, as a plan gets by default.
+pub fn default_branch() -> Track { Track.lay_out(Plan { length: 3_000, protection: 3 }) }
+
+pub const own_register = Register { taps: 0xa5c5_3f3c, seed: 12_345 }
 
 pub fn views_of(track: Track) -> List<plain.View> {
   plain.views(plain.plates(track.register, track.length()), track.window())
