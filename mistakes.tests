@@ -1,6 +1,9 @@
+import random
+import ./plain
+import ./register { Register }
 import ./track { Answer, Fix, Plan, Track }
 import ./tracker { Tracker }
-import ./weather { default_branch, long_track, own_register, span }
+import ./weather { UsefulWindow, default_branch, long_track, own_register, span }
 
 // The answers of a track's tracker along these plates of another, with nothing misread or hidden.
 fn drive_along(track: Track, other: Track, route: [Int]) -> List<Answer> {
@@ -26,4 +29,47 @@ test "a track may mistake another that doesn't mistake it" {
   expect drive_along(short, long, span(5_221, 5_252)).last()
     == :found(Fix { position: 264, direction: :forward, misread: 2, hidden: 0, is_firm: true })
   expect short.mistakes(long) and not long.mistakes(short)
+}
+
+test "a line of just one window can be mistaken, and a shorter one can't" {
+  (length, is_mistaken) = each((64, true), (63, false))
+  siding =
+    Track.lay_out(Plan { length, protection: 0, window: 63, register: long_track().register })
+  expect long_track().mistakes(siding) == is_mistaken
+}
+
+test "a line is mistaken when only its last window looks the same" {
+  short = Track.lay_out(Plan { length: 500, protection: 2, window: 32 })
+  register = Track.lay_out(Plan { length: 20_000, protection: 5 }).register
+  (length, is_mistaken) = each((5_253, true), (5_252, false))
+  expect short.mistakes(Track.lay_out(Plan { length, protection: 5, register })) == is_mistaken
+}
+
+// A short track. Half of them start near each other in one register's run, so some share plates.
+fn random_track(window: UsefulWindow, edit rng: random.Rng) -> Track {
+  loop {
+    var register = Register { ..own_register, seed: u64(rng.below(1 << 32)) }
+    if rng.chance(0.5) {
+      register.seed = own_register.seed
+      for _ in 0..rng.below(300) { register.seed = register.step(register.seed) }
+    }
+
+    plan = Plan { length: window + rng.below(2 * window), protection: 0, window, register }
+    return Track.lay_out(plan) catch _ { continue }
+  }
+}
+
+test "a track mistakes another just when a clean drive along it gives a fix, either way" (
+  window: UsefulWindow,
+  other_window: UsefulWindow,
+  seed: u64,
+) {
+  var rng = random.new(seed)
+  (track, other) = (random_track(window, edit rng), random_track(other_window, edit rng))
+  var model = plain.Tracker.new(plain.plates(track.register, track.length()), window)
+  outward = plain.plates(other.register, other.length()).map(weather.mark)
+  for marks in [outward, outward.reversed()] {
+    model.restart()
+    expect track.mistakes(other) == marks.any(mark => model.read(mark) is :found(_))
+  }
 }

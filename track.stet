@@ -1,5 +1,12 @@
 // Lays out a track or lengthens one, or refuses to.
-part certainty, locate, mistakes, promises, proofs/answers, proofs/plans, proofs/search
+part certainty
+part locate
+part mistakes
+part promises
+part proofs/answers
+part proofs/lookalikes
+part proofs/plans
+part proofs/search
 
 import ./bits { bits_count_marks, disjoint_counts, has_mark, is_within, same_marks_are_equal }
 import ./distance
