@@ -28,6 +28,8 @@ None.
 14. A turn, or asking for the reckoned place, takes the same small amount of work on any track.
 15. Lengthening never changes or moves a plate that's already laid.
 16. Lengthening in several steps gives the same track as lengthening by their sum at once.
+17. If a track doesn't mistake another, a clean drive along that other never gives a fix, wherever
+    it starts and however it turns. This supposes that I tell of every turn, and miss no plate.
 
 ## Other rules
 - A hidden plate counts as one whole error against the correction limit.
@@ -55,6 +57,7 @@ None.
 - A window has at most 64 marks, so that it fits a machine word, and a track at most 2^31 - 1
   plates, so that the index can use 32-bit offsets.
 - Less than a full window is always unknown, even if only one place would fit it.
+- Every track mistakes itself, and none mistakes a line that's shorter than its own window.
 - The track has two ends, and isn't a loop.
 - One right reading in the window of a firm fix takes a plate off the report, so one that's only
   sometimes wrong comes and goes.

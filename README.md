@@ -42,6 +42,7 @@ give a wrong position and blame sound plates.
 |-|-|
 | `Track.lay_out(plan)` | Generates and measures a track. A `Plan` has a `length`, a `protection`, and optionally a `window` (up to 64, the default) and a `register`. It fails with `:too_long(longest)`, or another `Refusal`. |
 | `track.lengthen(count)` | A new track with that many more plates after this one's last. It fails with `:too_long(longest)` or `:over_max_length`. |
+| `track.mistakes(other)` | Whether this track's tracker would ever give a fix on the other line, with nothing misread or hidden. |
 | `track.plate(position)` | The plate to fit there, `:long` or `:short`. Positions start at 0. |
 | `track.distance`, `track.correction_limit()` | What was measured. The limit is at least the plan's protection. |
 | `track.register` | The register that was used. |
@@ -58,6 +59,29 @@ the `misread` and `hidden` marks, and `is_firm`. Or it's `:unknown` with a reaso
 
 demo/main.stet drives a railcar through a winter's weather, turning at each terminus and reckoning
 its way through a drift. Build it with `stet build demo/main.stet -o tmp/demo`, and run `tmp/demo`.
+
+## A second line
+
+**Default plans usually share their plates,** whatever their lengths and protections, since each
+takes the first standard register that will do. A vehicle that strays onto such a branch gets firm
+fixes on the main line. So give a second line its own register, and check both ways before you lay
+any plates:
+
+```stet
+main_line = Track.lay_out(Plan { length: 10_000, protection: 5 })
+register = Register { taps: 0xa5c5_3f3c, seed: 12_345 }
+branch = Track.lay_out(Plan { length: 3_000, protection: 3, register })
+if main_line.mistakes(branch) or branch.mistakes(main_line) { Console.print("try another seed") }
+```
+
+A track *mistakes* another just when its tracker, driven along the other with nothing misread or
+hidden, would ever give a fix. Asking takes about as long as that drive, and the two windows may
+differ. One answer doesn't settle the other, since each track goes by its own window and correction
+limit. Ask again whenever either line is lengthened.
+
+**The check doesn't cover misreads or snow.** With either, a tracker can give a fix on a line that
+it doesn't mistake, and that fix may be firm. Nor does it cover a window that's partly on each line,
+at a junction, so restart there.
 
 ## Lengthening a line
 
@@ -188,6 +212,12 @@ Proved of `lengthen`:
   true, and `:too_long` has the longest line that would do.
 - Lengthening in steps gives the same track as lengthening by their sum, or else both are refused.
 
+Proved of `mistakes`:
+- It's true just when some window of this track differs in no more than its limit from as many
+  plates in a row of the other, in either direction.
+- If it's false, a new tracker gives no fix on a drive along the other with nothing misread or
+  hidden, wherever that starts and however it turns. If it's true, a drive from end to end gives one.
+
 Proved of `locate`, and of `read` for the tracker's window, however often the vehicle turned in it:
 - A full window with no more misread and hidden marks than the limit gives the exact position and
   direction, and that fix is firm.
@@ -217,8 +247,8 @@ Proved of the tracker:
   place" says. While the misread marks are within the limit, a firm fix sets it to the true place,
   and once it's right, no amount of snow loses or misplaces it.
 
-`lay_out`, `lengthen`, `locate`, `read`, `turn_back` and `reckoned_place` are also proved to end,
-and never to panic, given arguments that pass the checks at run time below.
+`lay_out`, `lengthen`, `mistakes`, `locate`, `read`, `turn_back` and `reckoned_place` are also
+proved to end, and never to panic, given arguments that pass the checks at run time below.
 
 Where the proofs stop:
 - They can't know where the vehicle is. They suppose that the caller told of every turn and missed
@@ -241,8 +271,9 @@ Only tested:
 - That the report takes three passes by default.
 - Speed. test/cheap_tracking.stet checks that a tracked mark is far quicker than a search, with or
   without turns, and a search far quicker than a scan. On tracks of about 1 to 5 million plates, it
-  also checks that drifts and deep snow never make a search slower than a scan. Nothing checks the
-  speed of laying out or lengthening.
+  also checks that drifts and deep snow never make a search slower than a scan, and that
+  `mistakes` takes at most twice as long as the drive. Nothing checks the speed of laying out or
+  lengthening.
 
 The tests also compare the answers with plain versions that look at every window and every pair.
 test/snow.stet does that for readings in snow, on tracks of up to 1,100,000 plates.

@@ -8,6 +8,28 @@ pub fn Track.mistakes(self, other: Track) -> Bool {
   claim never panics
   claim terminates
 
+  // A window fits just when its reverse does, so one direction is enough.
+  var reading = Reading {}
+  spec var marks: [Mark] = []
+  for position in 0..other.length() {
+    invariant marks.size == position and reading.holds(marks, @window())
+    invariant every at, mark in marks { mark == other.plate(at) }
+    invariant every own: Place {
+      every passed in 0..position {
+        not @looks_like(own, other, Place { position: passed, direction: :forward })
+      }
+    }
+
+    reading.push(other.plate(position), @window())
+    spec marks = marks + [other.plate(position)]
+    if position < @window() - 1 { continue }
+    fits = @search(reading)
+    proof outcome_keeps_promises(self, fits, reading, marks)
+    proof clean_marks_fit_lookalikes(self, other, Place { position, direction: :forward }, marks)
+    if fits is :only(_) { return true }
+  }
+
+  proof lookalikes_go_both_ways(self, other)
   false
 }
 

@@ -1,7 +1,8 @@
 // Checks that following a vehicle costs far less than searching for it, however often it turns, and
-// that a search costs far less than a look at every place, even in snow. They're timed on the same
-// machine, in turn, and the best of many short runs counts, so other work can't decide the outcome.
-import railmarks { Direction, Mark, Plan, Track, Tracker }
+// that a search costs far less than a look at every place, even in snow. Asking whether a track
+// mistakes another should cost about as much as the drive. They're timed on the same machine, in
+// turn, and the best of many short runs counts, so other work can't decide the outcome.
+import railmarks { Direction, Mark, Plan, Register, Track, Tracker }
 import random
 
 const stretch = 5_000
@@ -15,7 +16,9 @@ const least_searches_per_scan = 50
 
 data TooSlow { tracking: Duration, shunting: Duration, searching: Duration, scanning: Duration }
 data TooSlowInSnow { length: Int, marks: Text, searching: Duration, scanning: Duration }
+data TooSlowToAsk { asking: Duration, driving: Duration }
 data Lost {}
+data Mistaken {}
 
 // Every window has as many faults as the track allows, some misread and some hidden.
 fn marks_at_the_limit(track: Track, first: Int, direction: Direction) -> List<Mark> {
@@ -165,9 +168,33 @@ fn check_within_the_limit(track: Track) {
   }
 }
 
+// The branch has plates of its own, so the answer takes all of it.
+fn check_asking(track: Track) {
+  register = Register { taps: 0xa5c5_3f3c, seed: 12_345 }
+  branch = Track.lay_out(Plan { length: stretch, protection: 1, register })
+  var asking = 1h, driving = 1h, tracker = Tracker.new(track)
+  for _ in 0..rounds {
+    start = Clock.monotonic()
+    if track.mistakes(branch) { fail Mistaken {} }
+    asked = Clock.monotonic()
+    tracker.restart()
+    for position in 0..stretch {
+      if tracker.read(branch.plate(position)) is :found(_) { fail Mistaken {} }
+    }
+
+    asking = min(asking, asked - start)
+    driving = min(driving, Clock.monotonic() - asked)
+  }
+
+  Console.print("{stretch} plates of another line: checked in {asking}, driven in {driving}")
+  if asking > driving * 2 { fail TooSlowToAsk { asking, driving } }
+}
+
 fn main() {
   check_within_the_limit(Track.lay_out(Plan { length: 225_105, protection: 4 }))
   for (length, protection) in [(988_232, 3), (2_500_000, 2), (5_000_000, 1)] {
-    check_snow(Track.lay_out(Plan { length, protection }))
+    track = Track.lay_out(Plan { length, protection })
+    check_snow(track)
+    check_asking(track)
   }
 }
