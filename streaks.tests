@@ -2,7 +2,7 @@ import random
 import ./layout { Direction }
 import ./track { Answer, Fix, Plan, Track }
 import ./tracker { Tracker }
-import ./weather { UsefulWindow, long_track, read_route, some_track, span }
+import ./weather { UsefulWindow, long_track, read_route, reports, some_track, span, trip }
 
 const length = 200
 
@@ -153,6 +153,45 @@ test "a long damaged stretch is reported by its two ends" {
   }
 
   expect tracker.faulty_plates() == span(5_000, 5_004) + span(5_025, 5_029)
+}
+
+test "a plate that reads wrong in one direction is reported, until it reads right that way" {
+  var tracker = Tracker.new(long_track())
+  for _ in 0..2 {
+    trip(edit tracker, :forward, wrong: [5_000])
+    trip(edit tracker, :backward)
+  }
+
+  expect reports(tracker) == [[5_000], [5_000], []]
+  trip(edit tracker, :forward, wrong: [5_000])
+  expect tracker.faulty_plates() == [5_000]
+  trip(edit tracker, :backward)
+  expect tracker.faulty_plates() == [5_000]
+  trip(edit tracker, :forward)
+  expect reports(tracker) == [[], [], []]
+}
+
+test "wrong passes add up both ways, and are cleared one way at a time" {
+  var tracker = Tracker.new(long_track())
+  trip(edit tracker, :forward, wrong: [5_000])
+  trip(edit tracker, :backward, wrong: [5_000])
+  trip(edit tracker, :forward, wrong: [5_000])
+  expect reports(tracker) == [[5_000], [5_000], [5_000]]
+  trip(edit tracker, :backward)
+  expect reports(tracker) == [[5_000], [5_000], []]
+  trip(edit tracker, :forward)
+  expect reports(tracker) == [[], [], []]
+}
+
+test "a pass has the direction in which its mark was read, though it's judged after a turn" {
+  var tracker = Tracker.new(long_track())
+  answers = run(edit tracker, span(4_957, 5_020), wrong: [5_000], hidden: span(5_010, 5_020))
+  expect answers.last() == forward_fix(5_020, misread: 1, hidden: 11, is_firm: false)
+  expect reports(tracker) == [[], [], []]
+
+  tracker.turn_back()
+  _ = read_route(edit tracker, span(5_020, 4_900))
+  expect reports(tracker) == [[5_000], [], []]
 }
 
 type Look = right | wrong | hidden

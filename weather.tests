@@ -1,5 +1,6 @@
 // Helpers that make tracks and damage readings, for the other tests.
 import random
+import ./layout { Direction }
 import ./plain
 import ./reading { Mark }
 import ./register { Register }
@@ -60,4 +61,16 @@ pub fn read_route(
     is_long = (tracker.track.plate(at) is :long) != wrong.has(at)
     tracker.read(if hidden.has(at) { :hidden } else { mark(is_long) })
   })
+}
+
+// One trip of a shuttle over plates 4,900 to 5,100, and the turn at its end.
+pub fn trip(edit tracker: Tracker, direction: Direction, wrong: [Int] = []) {
+  route = if direction is :forward { span(4_900, 5_100) } else { span(5_100, 4_900) }
+  _ = read_route(edit tracker, route, wrong)
+  tracker.turn_back()
+}
+
+// The reports at one pass, two and three.
+pub fn reports(tracker: Tracker) -> List<List<Int>> {
+  List.filled_by(3, count => tracker.faulty_plates(count + 1))
 }
