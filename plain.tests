@@ -80,17 +80,33 @@ pub fn locate(all: [View], track_distance: Int, marks: [Mark]) -> Answer {
   }
 }
 
-// One reading of a plate. Plates are numbered from the first that was read, the way it was crossed.
-data Crossing { plate: Int, mark: Mark, is_judged: Bool = false }
+// A pass that has been judged, with the direction in which its mark was read.
+pub data Verdict { direction: Direction, is_wrong: Bool }
+
+// A wrong pass counts against its plate until that plate next reads right going the same way.
+pub fn passes_against(history: [Verdict]) -> Int {
+  var count = 0
+  for at, verdict in history {
+    if verdict.is_wrong and not history[at..].has(Verdict { ..verdict, is_wrong: false }) {
+      count += 1
+    }
+  }
+
+  count
+}
+
+// One reading of a plate. Plates are numbered from the first that was read, the way it was crossed,
+// and `step` is 1 for a crossing that way, or -1 for one the other way.
+data Crossing { plate: Int, step: Int, mark: Mark, is_judged: Bool = false }
 
 // A tracker that keeps every crossing since its last restart, and works the window out afresh.
-// `histories` has each plate's judged readings, true if they were wrong.
+// `histories` has each plate's judged passes.
 pub type Tracker {
   row: List<Bool>,
   all: List<View>,
   window: Int,
   track_distance: Int,
-  histories: List<List<Bool>>,
+  histories: List<List<Verdict>>,
   crossings: List<Crossing> = [],
   step: Int = 1,
   turns_since_mark: Int = 0,
@@ -101,7 +117,7 @@ pub fn Tracker.new(take row: List<Bool>, window: Int) -> Tracker {
   Tracker {
     all: views(row, window),
     track_distance: distance(row, window),
-    histories: List.filled(row.size, List<Bool>()),
+    histories: List.filled(row.size, List<Verdict>()),
     window,
     row,
   }
@@ -123,7 +139,7 @@ pub fn Tracker.turn_back(edit self) {
 pub fn Tracker.read(edit self, mark: Mark) -> Answer {
   moved = if @turns_since_mark % 2 == 1 { 0 } else { 1 }
   plate = (@crossings.last()?.plate else 0) + moved * @step
-  @crossings.push(Crossing { plate, mark })
+  @crossings.push(Crossing { plate, step: @step, mark })
   @turns_since_mark = 0
 
   newest = @newest_crossings()
@@ -143,9 +159,7 @@ pub fn Tracker.read(edit self, mark: Mark) -> Answer {
 }
 
 pub fn Tracker.faulty_plates(self, passes: Int) -> List<Int> {
-  List.filled_by(@row.size, at => at).filter(at => {
-    @histories[at].last_items(passes) == List.filled(passes, true)
-  })
+  List.filled_by(@row.size, at => at).filter(at => passes_against(@histories[at]) >= passes)
 }
 
 fn step_of(direction: Direction) -> Int {
@@ -189,7 +203,9 @@ fn Tracker.judge(edit self, newest: [Int], place: Place) {
   for at in newest {
     if @crossings[at].is_judged or @crossings[at].mark is :hidden { continue }
     (position, is_wrong) = (@position_of(at, place), @is_misread(at, place))
-    @histories[position].push(is_wrong)
+    is_forward = (@crossings[at].step == @step) == (place.direction is :forward)
+    direction: Direction = if is_forward { :forward } else { :backward }
+    @histories[position].push(Verdict { direction, is_wrong })
     @crossings[at].is_judged = true
   }
 }

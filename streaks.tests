@@ -1,5 +1,6 @@
 import random
-import ./layout { Direction }
+import ./layout { Direction, Place }
+import ./plain { Verdict, passes_against }
 import ./track { Answer, Fix, Plan, Track }
 import ./tracker { Tracker }
 import ./weather { UsefulWindow, long_track, read_route, reports, some_track, span, trip }
@@ -200,19 +201,23 @@ type Pass { direction: Direction, looks: [Look; 4] }
 test "the report agrees with each plate's history" (passes: [Pass; 7], seed: u64) {
   var tracker = new_tracker(), rng = random.new(seed)
   watched = rng.sample(List.filled_by(length, at => at), 4).sorted()
-  var histories = List.filled(4, List<Look>())
+  var histories = List.filled(4, List<Verdict>())
   for pass in passes {
     var wrong = List<Int>(), hidden = List<Int>()
     for k, look in pass.looks {
       if look is :wrong { wrong.push(watched[k]) }
-      if look is :hidden { hidden.push(watched[k]) } else { histories[k].push(look) }
+      if look is :hidden {
+        hidden.push(watched[k])
+      } else {
+        histories[k].push(Verdict { direction: pass.direction, is_wrong: look is :wrong })
+      }
     }
 
     drive(edit tracker, pass.direction, wrong, hidden)
     for count in 1..=3 {
       var expected = List<Int>()
       for k, history in histories {
-        if history.last_items(count) == List.filled(count, Look.wrong) { expected.push(watched[k]) }
+        if passes_against(history) >= count { expected.push(watched[k]) }
       }
 
       expect tracker.faulty_plates(count) == expected
@@ -220,12 +225,13 @@ test "the report agrees with each plate's history" (passes: [Pass; 7], seed: u64
   }
 }
 
-// The plate that a run's mark is judged against, by the first firm fix that has it in its window.
-fn judged_plate(track: Track, answers: [Answer], step: Int) -> Int? {
+// Where a run's mark was read, according to the first firm fix that has it in its window.
+fn judged_place(track: Track, answers: [Answer], step: Int) -> Place? {
   for age, answer in answers[step..].first_items(track.window()) {
     :found(fix) = answer else continue
     if 2 * fix.misread + fix.hidden >= track.distance { continue }
-    return if fix.direction is :forward { fix.position - age } else { fix.position + age }
+    position = if fix.direction is :forward { fix.position - age } else { fix.position + age }
+    return Place { position, direction: fix.direction }
   }
 
   none
@@ -240,7 +246,7 @@ test "in any weather, the report counts just the marks that a firm fix had in it
   track = some_track(window, 3 * window)
   plates = span(0, track.length() - 1)
   var tracker = Tracker.new(track), rng = random.new(seed)
-  var histories = List.filled(plates.size, List<Look>())
+  var histories = List.filled(plates.size, List<Verdict>())
   bent = rng.sample(plates, rng.below(track.distance + 2))
   for _ in 0..8 {
     route = span(rng.below(window), plates.size - 1 - rng.below(window))
@@ -253,14 +259,48 @@ test "in any weather, the report counts just the marks that a firm fix had in it
     answers = run(edit tracker, way, wrong, hidden)
     for step, at in way {
       if hidden.has(at) { continue }
-      judged = judged_plate(track, answers, step) else continue
-      is_right = (track.plate(at) == track.plate(judged)) != wrong.has(at)
-      histories[judged].push(if is_right { :right } else { :wrong })
+      judged = judged_place(track, answers, step) else continue
+      is_right = (track.plate(at) == track.plate(judged.position)) != wrong.has(at)
+      histories[judged.position].push(Verdict {
+        direction: judged.direction,
+        is_wrong: not is_right,
+      })
     }
 
     for count in 1..=3 {
       expect tracker.faulty_plates(count)
-        == plates.filter(at => histories[at].last_items(count) == List.filled(count, Look.wrong))
+        == plates.filter(at => passes_against(histories[at]) >= count)
+    }
+  }
+}
+
+// This goes by the true route, and not by any rule for counting. The errors stay within the limit,
+// so once there's a fix, each pass is judged as it's made.
+test "three wrong passes running one way are reported, whatever happens the other way" (seed: u64) {
+  var tracker = new_tracker(), rng = random.new(seed)
+  _ = run(edit tracker, span(0, 99), wrong: [])
+  watched = rng.sample(span(90, 110), 4)
+  var at = 99, direction = Direction.forward, histories = Map<(Int, Direction), List<Look>>()
+  for _ in 0..60 {
+    tracker.turn_back()
+    direction = if direction is :forward { :backward } else { :forward }
+    end = if direction is :forward { at + rng.below(121 - at) } else { at - rng.below(at - 79) }
+    for plate in span(at, end) {
+      look = if watched.has(plate) { try rng.choice(Look.all) } else { Look.right }
+      _ = read_route(
+        edit tracker,
+        [plate],
+        [plate].filter(_ => look is :wrong),
+        [plate].filter(_ => look is :hidden),
+      )
+      if look is not :hidden { histories.get_or_insert((plate, direction), []).push(look) }
+    }
+
+    at = end
+    report = tracker.faulty_plates()
+    expect report.all(plate => watched.has(plate))
+    for (plate, _), history in histories {
+      if history.last_items(3) == List.filled(3, Look.wrong) { expect report.has(plate) }
     }
   }
 }
