@@ -13,9 +13,10 @@ None.
 5. I never get a track with less protection than I asked for: one that's too long is refused.
    A lengthened track is held to the protection of the plan that its line was first laid out from.
 6. The same plan always gives the same plates, since they're bolted to the ground.
-7. A plate is reported just when it read wrong on enough passes in a row, counting only the passes
-   on which it was visible in the window of a firm fix. This supposes that the firm fixes were
-   right, as they are under rule 2.
+7. A plate is reported just when enough passes count against it, both ways together. A wrong pass
+   counts until the plate next reads right going the same way. Only the passes on which it was
+   visible in the window of a firm fix are judged. This supposes that the firm fixes were right, as
+   they are under rule 2.
 8. Once I have a firm fix, each new mark takes the same small amount of work, however long the track
    is, for as long as my errors stay within the limit. That goes for the marks after a turn too.
 9. On a long track, no drift makes a mark take longer than a look at every plate would.
@@ -30,12 +31,14 @@ None.
 16. Lengthening in several steps gives the same track as lengthening by their sum at once.
 17. If a track doesn't mistake another, a clean drive along that other never gives a fix, wherever
     it starts and however it turns. This supposes that I tell of every turn, and miss no plate.
+18. A plate that read wrong on its last three judged passes in one direction is on the default
+    report, whatever it did in the other.
 
 ## Other rules
 - A hidden plate counts as one whole error against the correction limit.
 - A place fits when the window's visible marks differ from it in no more than that limit. If two
   fit, the answer is unknown even when one is nearer, or the vehicle knew where it was a mark ago.
-- "Repeatedly" is three passes in a row, unless the caller gives a number.
+- "Repeatedly" is three passes, unless the caller gives a number.
 - The caller tells of each turn, and restarts if it may have missed a turn or a plate.
 - After a turn, the next mark is from the plate just read. Two turns with no mark between them
   cancel, and a turn before the first mark changes nothing.
@@ -59,7 +62,7 @@ None.
 - Less than a full window is always unknown, even if only one place would fit it.
 - Every track mistakes itself, and none mistakes a line that's shorter than its own window.
 - The track has two ends, and isn't a loop.
-- One right reading in the window of a firm fix takes a plate off the report, so one that's only
-  sometimes wrong comes and goes.
+- One right reading in the window of a firm fix clears all of a plate's passes in that direction, so
+  one that's only sometimes wrong comes and goes.
 - Asking for a plate that's off the track, lengthening by a negative number, or giving a window, a
   protection or a count of passes that's outside its type, is the caller's mistake, and panics.

@@ -51,7 +51,7 @@ give a wrong position and blame sound plates.
 | `tracker.turn_back()` | Says that the next mark is from the plate just read, crossed the other way. |
 | `tracker.reckoned_place()` | Where the vehicle is by counting from its last firm fix: a `Reckoning` with a `position`, a `direction` and `marks_since_fix`, or none. |
 | `tracker.restart()` | Forgets the marks and the reckoned place, but not the faulty plates. |
-| `tracker.faulty_plates(passes: 3)` | The plates that read wrong on that many passes in a row, from 1 to 255. Only firm fixes count. |
+| `tracker.faulty_plates(passes: 3)` | The plates that have that many wrong passes against them, from 1 to 255. Only firm fixes count. |
 
 An answer is `:found(fix)`, with the `position` of the plate just read, the `direction`, counts of
 the `misread` and `hidden` marks, and `is_firm`. Or it's `:unknown` with a reason: `:too_few_marks`,
@@ -149,11 +149,18 @@ a move that a slip would make unsafe.
 
 ## The report of faulty plates
 
+A wrong pass counts against its plate until that plate next reads right *going the same way*. A
+plate is listed when the passes against it, both ways together, reach the number that you ask for.
+So one that's wrong in only one direction is reported, and a mended one isn't cleared until it has
+been passed in each direction in which it was wrong. A pass has the direction in which its mark was
+read, even if it's judged after a turn.
+
 Only a firm fix blames a plate or clears one. Each crossing of a plate is a pass, even in shunting.
 Each mark is judged once, by the first firm fix that has it in its window, and goes on waiting
 through a turn. A mark that leaves the window first is never judged, and nor is one that's replaced
 by a newer mark or is waiting at a restart. So a plate that isn't on the report may still be faulty:
 
+- **A missing plate may never be listed,** since a hidden mark counts for nothing.
 - **The report learns next to nothing in steady deep snow,** where few fixes are firm. On 10,000
   plates with a limit of 5, three passes reported 72% of the bent plates with a tenth of the marks
   hidden, 3% with a fifth hidden, and none with 30% hidden. A mended plate stays listed meanwhile.
@@ -181,7 +188,7 @@ why snow slows it. A firm fix also takes a little longer when it has waiting mar
 window of them. A mark after a turn is tracked like any other, and `turn_back` and `reckoned_place`
 take a few nanoseconds on any track.
 
-A track keeps 8 to 16 bytes for each plate, and a tracker 1. Laying out peaks at 25 to 45 on four
+A track keeps 8 to 16 bytes for each plate, and a tracker 2. Laying out peaks at 25 to 45 on four
 cores. The largest that has been run is 200 million plates, in 140 s and 7 GB. A plan isn't refused
 for needing more memory than there is.
 
@@ -234,13 +241,16 @@ Proved of the tracker:
 - Once a fix is right, it follows the vehicle with no search, even through turns, while the window's
   misread and hidden marks stay within the limit. After a firm fix, the next mark judges at most its
   own plate. A turn, or asking for the reckoned place, takes no search.
-- Each plate has a count of its wrong passes in a row. The report lists, in order, just the plates
-  whose counts have reached `passes`.
+- Each plate has a count for each direction. The report lists, in order, just the plates whose two
+  counts add up to `passes` or more.
 - A mark waits for the first firm fix that has it in its window, and is then judged once, against
-  the plate where that fix puts it. A wrong mark adds 1 to that plate's count, up to 255, and a
-  right one clears it. A turn keeps the marks that are waiting, and a restart drops them.
+  the plate where that fix puts it. A wrong mark adds 1 to one of that plate's counts, up to 255,
+  and a right one clears that count. It's the count for the direction in which the mark was read. A
+  turn keeps the marks that are waiting, and a restart drops them.
+- So a plate that read wrong on its last three judged passes in one direction is listed at three
+  passes, whatever it did in the other.
 - A hidden mark, a fix that isn't firm, an unknown answer, a turn or a restart changes no plate's
-  count.
+  counts.
 - No plate is blamed or cleared while the window has at least as many hidden marks as the distance.
   While the misread marks are within the limit, only plates in the window are blamed or cleared.
 - The reckoned place is set, carried, turned, counted and dropped as "How far to trust a reckoned

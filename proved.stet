@@ -1,6 +1,7 @@
 // Claims about several calls. These functions are only here to be proved, and make the real calls.
-import ./layout { Place }
+import ./layout { Direction, Place }
 import ./reading { Mark }
+import ./streaks { PlateCount }
 import ./track { Track, clean_marks_fit_lookalikes, lookalikes_go_both_ways }
 import ./tracker { Tracker }
 
@@ -95,6 +96,30 @@ pub fn mistake_is_real(track: Track, other: Track) -> Bool {
 
   proof lookalikes_go_both_ways(track, other)
   not track.mistakes(other)
+}
+
+// `read` claims to change a plate's count by `after`, once for each pass that's judged.
+pub data JudgedPass { direction: Direction, is_wrong: Bool }
+
+pub spec fn count_after(first: PlateCount, passes: [JudgedPass]) -> PlateCount {
+  pass = passes.last() else return first
+  count_after(first, passes[..passes.size - 1]).after(pass.direction, pass.is_wrong)
+}
+
+// A plate that read wrong on its last `run` judged passes in one direction has at least that many
+// against it, whatever it did in the other.
+pub proof fn one_way_is_enough(first: PlateCount, passes: [JudgedPass], way: Direction, run: Int) {
+  spec own = passes.filter(pass => pass.direction == way)
+
+  require 0 <= run <= min(own.size, 255)
+  require every at in own.size - run..own.size { own[at].is_wrong }
+
+  spec count = count_after(first, passes)
+  claim (if way is :forward { count.forward } else { count.backward }) >= run
+
+  if run > 0 and passes.last() is some(last) {
+    one_way_is_enough(first, passes[..passes.size - 1], way, run - Int(last.direction == way))
+  }
 }
 
 // The tracker's claims go by its `marks`. The rest proves that, after any marks and turns, those
@@ -215,4 +240,17 @@ proof fn nearer_is_newer(moves: [Move]) {
   }
 
   if moves.size > 0 { nearer_is_newer(moves[..moves.size - 1]) }
+}
+
+// A plate that's behind the vehicle was last crossed the way that it's going now, and one that's
+// ahead of it the other way, as `direction_read` takes for granted.
+pub proof fn last_crossing_was_toward_here(moves: [Move]) {
+  claim every plate: Int {
+    if last_read(moves, plate) >= 0 {
+      stand_after(moves[..last_read(moves, plate)]).step
+        == if plate < stand_after(moves).gap { 1 } else { -1 }
+    }
+  }
+
+  if moves.size > 0 { last_crossing_was_toward_here(moves[..moves.size - 1]) }
 }

@@ -24,6 +24,7 @@ pub type Doubt = track.Doubt
 pub type Tracker = tracker.Tracker
 pub type Reckoning = tracker.Reckoning
 pub type Passes = streaks.Passes
+pub type PlateCount = streaks.PlateCount
 
 // These are for reading the claims, and for writing your own.
 pub type Place = layout.Place

@@ -35,12 +35,14 @@ test "a plate is reported on its third wrong pass, even at an end of the track" 
   expect tracker.faulty_plates() == wrong and tracker.faulty_plates(passes: 4).is_empty()
 }
 
-test "snow neither blames a plate nor clears it, and a right reading clears it" {
+test "snow neither blames a plate nor clears it, and a right reading the same way clears it" {
   var tracker = new_tracker()
   for _ in 0..3 { drive(edit tracker, :forward, [70], hidden: [90]) }
   drive(edit tracker, :forward, [], hidden: [70, 90])
   expect tracker.faulty_plates() == [70] and tracker.faulty_plates(passes: 1) == [70]
   drive(edit tracker, :backward, [])
+  expect tracker.faulty_plates() == [70]
+  drive(edit tracker, :forward, [])
   expect tracker.faulty_plates(passes: 1).is_empty()
 }
 
@@ -53,6 +55,8 @@ test "a plate that's read while the vehicle is lost is judged once it's found" {
 test "a plate that has been wrong for a long time stays reported" {
   var tracker = new_tracker()
   for _ in 0..260 { drive(edit tracker, :forward, [5]) }
+  expect tracker.faulty_plates(passes: 255) == [5]
+  drive(edit tracker, :backward, each([], [5]))
   expect tracker.faulty_plates(passes: 255) == [5]
 }
 

@@ -2,7 +2,7 @@
 import ./bits { has_mark }
 import ./layout { Direction, Place }
 import ./reading { Mark, Reading }
-import ./streaks { Passes, Streaks, next_streak }
+import ./streaks { Passes, PlateCount, Streaks }
 import ./stretch { Stretch }
 import ./track {
   Answer, Fits, Track, bits_count_errors, certain_is_outcome, misreads_are_wrong_marks,
@@ -37,7 +37,7 @@ pub type Tracker {
   claim @in_window.behind + @in_window.ahead == min(@marks.size, @track.window())
   claim if @has_turned { @in_window.ahead > 0 } else { @in_window.behind > 0 or @marks.is_empty() }
   claim @unjudged.behind <= @in_window.behind and @unjudged.ahead <= @in_window.ahead
-  claim @streaks.lengths().size == @track.length()
+  claim @streaks.by_position().size == @track.length()
   claim if @start is some(start) {
     @track.row.has_window(start) and @marks.size >= @track.window()
   }
@@ -78,8 +78,8 @@ pub spec fn Tracker.expects(self, mark: Mark) -> Bool {
   @track.is_within_limit(@next_place(last).further(max(@ahead() - 1, 0)), @marks_after(mark))
 }
 
-// On how many passes in a row each plate has read wrong, up to 255.
-pub spec fn Tracker.wrong_passes(self) -> [u8] { @streaks.lengths() }
+// The passes that count against each plate, by position.
+pub spec fn Tracker.wrong_passes(self) -> [PlateCount] { @streaks.by_position() }
 
 // How many marks of the window have come since the last firm fix or restart.
 pub spec fn Tracker.unjudged_marks(self) -> Int { @unjudged.behind + @unjudged.ahead }
@@ -99,17 +99,24 @@ pub spec fn Tracker.is_due(self, k: Int) -> Bool {
     }
 }
 
-// Whether just the plates of the marks that were due were judged, by a window with this front. A
-// wrong reading lengthens a plate's streak, a right one ends it, and snow leaves it alone.
+// The way that the vehicle was going when it read a mark of a window with this front. To have a
+// plate ahead of it, it must last have crossed that plate the other way.
+pub spec fn direction_read(track: Track, front: Place, ahead: Int, k: Int) -> Direction {
+  if k < track.window() - ahead { front.direction } else { front.turned().direction }
+}
+
+// Whether just the plates of the marks that were due were judged, by a window with this front. Each
+// mark counts for the direction in which it was read, and snow leaves a plate's count alone.
 pub spec fn are_judged(
   track: Track,
   front: Place,
+  ahead: Int,
   marks: [Mark],
   is_due: fn(Int) -> Bool,
-  before: [u8],
-  after: [u8],
+  before: [PlateCount],
+  after: [PlateCount],
 ) -> Bool {
-  after.size == before.size and every position, streak in after {
+  after.size == before.size and every position, count in after {
     to_front = if front.direction is :forward {
       front.position - position
     } else {
@@ -118,9 +125,10 @@ pub spec fn are_judged(
 
     k = track.window() - 1 - to_front
     if is_due(k) and not track.is_hidden(marks, k) {
-      streak == next_streak(before[position], track.is_misread(front, marks, k))
+      direction = direction_read(track, front, ahead, k)
+      count == before[position].after(direction, track.is_misread(front, marks, k))
     } else {
-      streak == before[position]
+      count == before[position]
     }
   }
 }
@@ -128,8 +136,8 @@ pub spec fn are_judged(
 // Several trackers can be given the same track, and share its memory.
 pub fn Tracker.new(take track: Track) -> Tracker {
   claim identical(result.track, track) and result.marks.is_empty()
-  claim result.reckoned_place() is none
-  claim result.wrong_passes() == repeated_byte(0, track.length()) and result.unjudged_marks() == 0
+  claim result.reckoned_place() is none and result.unjudged_marks() == 0
+  claim every count in result.wrong_passes() { count.total() == 0 }
 
   Tracker { streaks: Streaks.new(track.length()), track }
 }
@@ -165,6 +173,7 @@ pub fn Tracker.read(edit self, mark: Mark) -> Answer {
       and are_judged(
         @track,
         fix.place(),
+        ahead,
         @marks,
         k => (old self).is_due(k),
         (old self).wrong_passes(),
@@ -184,8 +193,8 @@ pub fn Tracker.read(edit self, mark: Mark) -> Answer {
 
   claim every truth: Place {
     if @track.fits(truth, @marks) {
-      every position, streak in @wrong_passes() {
-        streak == (old self).wrong_passes()[position]
+      every position, count in @wrong_passes() {
+        count == (old self).wrong_passes()[position]
           or @track.layout().is_in_window(truth, position)
       }
     }
@@ -305,6 +314,7 @@ inline fn Tracker.judge_plates(edit self, start: Int) {
   claim are_judged(
     @track,
     front,
+    @ahead(),
     @marks,
     k => (old self).is_waiting(k),
     (old self).wrong_passes(),
@@ -315,15 +325,16 @@ inline fn Tracker.judge_plates(edit self, start: Int) {
   proof misreads_are_wrong_marks(@track, start, @reading, @marks)
   first = @in_window.behind - @unjudged.behind
   for mark in first..@in_window.behind + @unjudged.ahead {
-    invariant @streaks.lengths().size == @track.length()
-    invariant every position, streak in @streaks.lengths() {
+    invariant @streaks.by_position().size == @track.length()
+    invariant every position, count in @streaks.by_position() {
       k = (if front.direction is :forward { position } else { 2 * @track.length() - 1 - position })
         - start
       if first <= k < mark and not @track.is_hidden(@marks, k) {
-        streak
-          == next_streak((old self).wrong_passes()[position], @track.is_misread(front, @marks, k))
+        direction = direction_read(@track, front, @ahead(), k)
+        count == (old self).wrong_passes()[position]
+          .after(direction, @track.is_misread(front, @marks, k))
       } else {
-        streak == (old self).wrong_passes()[position]
+        count == (old self).wrong_passes()[position]
       }
     }
 
@@ -331,7 +342,15 @@ inline fn Tracker.judge_plates(edit self, start: Int) {
     prove ((@reading.seen & bit) != 0) == has_mark(@reading.seen, mark)
     prove ((misreads & bit) != 0) == has_mark(misreads, mark)
     if (@reading.seen & bit) == 0 { continue }
-    @streaks.record(@track.row.place_at(start + mark).position, (misreads & bit) != 0)
+
+    // A plate that's ahead of the vehicle was last crossed the other way.
+    place = @track.row.place_at(start + mark)
+    was_forward = (place.direction is :forward) == (mark < @in_window.behind)
+    @streaks.record(
+      place.position,
+      if was_forward { :forward } else { :backward },
+      (misreads & bit) != 0,
+    )
   }
 
   @unjudged = Stretch {}
@@ -392,11 +411,13 @@ pub fn Tracker.reckoned_place(self) -> Reckoning? {
   }
 }
 
-// The positions, in order, of the plates that read wrong on each of their last few passes. A pass
-// doesn't count for a plate that was hidden, or wasn't in the window of any firm fix.
+// The positions, in order, of the plates that have this many passes against them, both ways
+// together. A wrong pass counts until its plate next reads right going the same way. A pass doesn't
+// count for a plate that was hidden, or wasn't in the window of any firm fix.
 pub fn Tracker.faulty_plates(self, passes: Passes = 3) -> List<Int> {
   claim every position: Int {
-    result.has(position) == (@wrong_passes().get(position) is some(streak) and streak >= passes)
+    result.has(position)
+      == (@wrong_passes().get(position) is some(count) and count.forward + count.backward >= passes)
   }
 
   claim every at in 1..result.size { result[at - 1] < result[at] }
