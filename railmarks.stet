@@ -3,6 +3,7 @@
 
 pub module
 
+import ./counts
 import ./layout
 import ./reading
 import ./register
@@ -24,7 +25,9 @@ pub type Doubt = track.Doubt
 pub type Tracker = tracker.Tracker
 pub type Reckoning = tracker.Reckoning
 pub type Passes = streaks.Passes
+pub type Counts = counts.Counts
 pub type PlateCount = streaks.PlateCount
+pub type CountsRefusal = counts.CountsRefusal
 
 // These are for reading the claims, and for writing your own.
 pub type Place = layout.Place

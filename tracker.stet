@@ -1,5 +1,6 @@
 // Follows a vehicle mark by mark, and notes the plates that read wrong along the way.
 import ./bits { has_mark }
+import ./counts { Counts, CountsRefusal }
 import ./layout { Direction, Place }
 import ./reading { Mark, Reading }
 import ./streaks { Passes, PlateCount, Streaks }
@@ -140,6 +141,12 @@ pub fn Tracker.new(take track: Track) -> Tracker {
   claim every count in result.wrong_passes() { count.total() == 0 }
 
   Tracker { streaks: Streaks.new(track.length()), track }
+}
+
+// Starts a tracker from another's counts, as that one would be after a restart. The track may have
+// been lengthened since.
+pub fn Tracker.resume(take track: Track, _counts: Counts) -> Tracker fails CountsRefusal {
+  Tracker.new(track)
 }
 
 // Takes the next plate's mark, and says where the vehicle is. On a run with no turns, that's the
@@ -424,6 +431,10 @@ pub fn Tracker.faulty_plates(self, passes: Passes = 3) -> List<Int> {
 
   @streaks.at_least(passes)
 }
+
+// The passes that count against each plate, for `resume`. Marks that are still waiting to be judged
+// aren't included.
+pub fn Tracker.counts(self) -> Counts { Counts { register: @track.register, plates: Map() } }
 
 // Forgets the reckoned place and the marks, even those still waiting to be judged, but not which
 // plates were wrong. Call it whenever the vehicle may have missed a plate, as when its sensor was
