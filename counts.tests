@@ -1,9 +1,13 @@
+import random
 import ./layout { Direction }
 import ./register { Register }
 import ./streaks { PlateCount }
 import ./track { Plan, Track }
 import ./tracker { Tracker }
-import ./weather { default_branch, long_track, own_register, reports, trip }
+import ./weather {
+  UsefulWindow, default_branch, long_track, own_register, read_route, reports, some_track, span,
+  trip,
+}
 
 // Builds the counts again from their numbers alone, as another run would.
 fn rebuilt(saved: Counts) -> Counts {
@@ -48,4 +52,54 @@ test "counts are refused on a track that lacks their plate, or has another regis
 
   other = Track.lay_out(Plan { length: 10_000, protection: 3, register: own_register })
   expect Tracker.resume(other, three_wrong_passes()) fails :other_register
+}
+
+test "counts may name the plates at both ends, in any order, but none beyond" {
+  track = Track.lay_out(Plan { length: 100, protection: 3 })
+  most = PlateCount { forward: 255, backward: 255 }
+  var counts = Counts {
+    register: track.register,
+    plates: Map.of_pairs([(99, most), (50, PlateCount {}), (0, most)]),
+  }
+
+  expect Tracker.resume(track, counts).faulty_plates(passes: 255) == [0, 99]
+
+  stray = each(-1, 100, Int.min_value(), Int.max_value())
+  counts.plates[stray] = PlateCount {}
+  expect Tracker.resume(track, counts) fails :off_track(stray)
+}
+
+test "a register is another if its taps or its seed differ, even with no plates named" {
+  own = long_track().register
+  register = each(Register { ..own, taps: own.taps ^ 1 }, Register { ..own, seed: own.seed ^ 1 })
+  expect Tracker.resume(long_track(), Counts { register, plates: Map() }) fails :other_register
+}
+
+// One vehicle is restarted between outings. The other is switched off, and keeps only its counts.
+test "a tracker that starts from saved counts goes on as a restarted one does" (
+  window: UsefulWindow,
+  seed: u64,
+) {
+  track = some_track(window, 3 * window)
+  plates = span(0, track.length() - 1)
+  var kept = Tracker.new(track), saved = kept.counts(), rng = random.new(seed)
+  bent = rng.sample(plates, rng.below(track.distance + 2))
+  for _ in 0..5 {
+    kept.restart()
+    var resumed = Tracker.resume(track, rebuilt(saved)), at = try rng.choice(plates)
+    for leg in 0..1 + rng.below(4) {
+      end = if leg % 2 == 0 { at + rng.below(plates.size - at) } else { rng.below(at + 1) }
+      snow = rng.float().powi(6)
+      (wrong, hidden) = (bent.filter(_ => rng.chance(0.8)), plates.filter(_ => rng.chance(snow)))
+      expect read_route(edit resumed, span(at, end), wrong, hidden)
+        == read_route(edit kept, span(at, end), wrong, hidden)
+      expect resumed.reckoned_place() == kept.reckoned_place() and reports(resumed) == reports(kept)
+      resumed.turn_back()
+      kept.turn_back()
+      at = end
+    }
+
+    saved = resumed.counts()
+    expect saved.plates.keys() == kept.faulty_plates(passes: 1)
+  }
 }

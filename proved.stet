@@ -18,6 +18,30 @@ pub fn steps_add_up(track: Track, first: Int, second: Int) -> ProofOnly<Bool> {
   proof_only(identical(in_steps, at_once))
 }
 
+// Taking a tracker's counts and starting from them gives the very tracker that a restart would.
+pub fn resuming_is_restarting(take tracker: Tracker) -> ProofOnly<Bool> {
+  claim succeeds and result
+
+  resumed = Tracker.resume(tracker.track, tracker.counts())
+  tracker.restart()
+  proof_only(identical(resumed, tracker))
+}
+
+// On a lengthened line, the old plates keep their counts and the new ones have none.
+pub fn counts_outlast_lengthening(tracker: Tracker, extra: Int) -> ProofOnly<Bool> {
+  require extra >= 0
+  claim succeeds and result
+
+  longer = tracker.track.lengthen(extra) catch _ { return proof_only(true) }
+  resumed = Tracker.resume(longer, tracker.counts())
+  proof_only(
+    every position,
+    count in resumed.wrong_passes() {
+      count == (tracker.wrong_passes().get(position) else PlateCount {})
+    },
+  )
+}
+
 // If a track doesn't mistake another, no clean drive along that other gives a fix, wherever it
 // starts and however it turns. Each move is a turn if it's true, and otherwise crosses a plate.
 pub fn clean_drive_gives_no_fix(track: Track, other: Track, first: Place, turns: [Bool]) -> Bool {

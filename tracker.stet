@@ -145,7 +145,30 @@ pub fn Tracker.new(take track: Track) -> Tracker {
 
 // Starts a tracker from another's counts, as that one would be after a restart. The track may have
 // been lengthened since.
-pub fn Tracker.resume(take track: Track, _counts: Counts) -> Tracker fails CountsRefusal {
+pub fn Tracker.resume(take track: Track, counts: Counts) -> Tracker fails CountsRefusal {
+  claim if succeeds { identical(result.track, track) and result.marks.is_empty() }
+  claim if succeeds {
+    result.reckoned_place() is none and result.unjudged_marks() == 0
+  }
+
+  claim if succeeds {
+    every position, count in result.wrong_passes() {
+      count == (counts.plates.get(position) else PlateCount {})
+    }
+  }
+
+  // Counts are refused just when they can't be this track's, and the reason is true.
+  claim succeeds
+    == (counts.register == track.register
+      and every position, _ in counts.plates { 0 <= position < track.length() })
+  claim (fails :other_register) == (counts.register != track.register)
+  claim if fails :off_track(position) {
+    counts.plates.has(position) and not (0 <= position < track.length())
+  }
+
+  claim never panics
+  claim terminates
+
   Tracker.new(track)
 }
 
@@ -434,7 +457,22 @@ pub fn Tracker.faulty_plates(self, passes: Passes = 3) -> List<Int> {
 
 // The passes that count against each plate, for `resume`. Marks that are still waiting to be judged
 // aren't included.
-pub fn Tracker.counts(self) -> Counts { Counts { register: @track.register, plates: Map() } }
+pub fn Tracker.counts(self) -> Counts {
+  claim result.register == @track.register
+  claim every position: Int {
+    result.plates.get(position)
+      == if @wrong_passes().get(position) is some(count) and count.total() > 0 {
+        some(count)
+      } else {
+        none
+      }
+  }
+
+  claim never panics
+  claim terminates
+
+  Counts { register: @track.register, plates: Map() }
+}
 
 // Forgets the reckoned place and the marks, even those still waiting to be judged, but not which
 // plates were wrong. Call it whenever the vehicle may have missed a plate, as when its sensor was
