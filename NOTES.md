@@ -33,6 +33,8 @@ None.
     it starts and however it turns. This supposes that I tell of every turn, and miss no plate.
 18. A plate that read wrong on its last three judged passes in one direction is on the default
     report, whatever it did in the other.
+19. Saving a tracker's counts and starting from them loses nothing that a restart would keep, even
+    on a line that has been lengthened since.
 
 ## Other rules
 - A hidden plate counts as one whole error against the correction limit.
@@ -61,6 +63,9 @@ None.
   plates, so that the index can use 32-bit offsets.
 - Less than a full window is always unknown, even if only one place would fit it.
 - Every track mistakes itself, and none mistakes a line that's shorter than its own window.
+- Counts may name their plates in any order, and come from a track with another window or
+  protection. One that's off the track is refused even if it has no passes against it. Counts that
+  have both faults are refused for their register.
 - The track has two ends, and isn't a loop.
 - One right reading in the window of a firm fix clears all of a plate's passes in that direction, so
   one that's only sometimes wrong comes and goes.

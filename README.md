@@ -52,6 +52,8 @@ give a wrong position and blame sound plates.
 | `tracker.reckoned_place()` | Where the vehicle is by counting from its last firm fix: a `Reckoning` with a `position`, a `direction` and `marks_since_fix`, or none. |
 | `tracker.restart()` | Forgets the marks and the reckoned place, but not the faulty plates. |
 | `tracker.faulty_plates(passes: 3)` | The plates that have that many wrong passes against them, from 1 to 255. Only firm fixes count. |
+| `tracker.counts()` | The passes against each plate, as plain data to store. |
+| `Tracker.resume(track, counts)` | Starts a tracker from those counts. It fails with `:other_register` or `:off_track(position)`. |
 
 An answer is `:found(fix)`, with the `position` of the plate just read, the `direction`, counts of
 the `misread` and `hidden` marks, and `is_firm`. Or it's `:unknown` with a reason: `:too_few_marks`,
@@ -87,13 +89,15 @@ at a junction, so restart there.
 
 ```stet
 track = Track.lay_out(Plan { length: 10_000, protection: 5 })
+var tracker = Tracker.new(track)
 longer = track.lengthen(2_000)  // 12,000 plates, of which the first 10,000 are track's.
-var tracker = Tracker.new(longer)
+tracker = Tracker.resume(longer, tracker.counts())
 ```
 
 The new track has the old one's register and window, so the plates that are down stay where they
 are. It's a track like any other, and can be lengthened again, in steps or at once. The old track
-and its trackers go on as they were, so a vehicle needs a new tracker for the new plates.
+and its trackers go on as they were, so a vehicle needs a new tracker for the new plates. Start it
+from the old one's counts to keep the report, with none against the new plates.
 
 The whole line is measured afresh, which takes as long as laying it out from that register. So
 **the correction limit can fall, but never below the protection that the line's plan asked for.** A
@@ -166,6 +170,32 @@ by a newer mark or is waiting at a restart. So a plate that isn't on the report 
   hidden, 3% with a fifth hidden, and none with 30% hidden. A mended plate stays listed meanwhile.
 - **A long damaged stretch may be reported by its two ends alone,** since no place fits in the
   middle of it. With a limit of 5, 30 bad plates in a row are reported as their first 5 and last 5.
+
+## Keeping the report between runs
+
+```stet
+data Saved is Json { counts: Counts }
+
+fn switch_off(tracker: Tracker, file: Path) {
+  io.save(file, json.encode(Saved { counts: tracker.counts() }))
+}
+
+fn switch_on(track: Track, file: Path) -> Tracker {
+  Tracker.resume(track, json.decode<Saved>(io.read(file)).counts)
+}
+```
+
+`Counts` has the track's `register`, and `plates`, a Map from position to a `PlateCount` with the
+`forward` and `backward` passes against that plate, each up to 255. Only plates that have passes
+against them are in it. All those fields are public, so you can store them any way you like. Taking
+the counts changes nothing, and looks at every plate, as `faulty_plates` does.
+
+The new tracker is just as the old one would be after a restart. So it has no fix until its window
+is full, and marks that were still waiting to be judged are lost.
+
+Counts are refused with `:other_register` if the track's taps or seed differ, and with
+`:off_track(position)` if they name a plate that it doesn't have. **That can't tell apart two lines
+from one register,** as default plans usually are, so store each line's counts under its own name.
 
 ## Sizes and speed
 
@@ -253,12 +283,17 @@ Proved of the tracker:
   counts.
 - No plate is blamed or cleared while the window has at least as many hidden marks as the distance.
   While the misread marks are within the limit, only plates in the window are blamed or cleared.
+- `counts` has just the plates with passes against them. `resume` gives each plate the counts that
+  they name, or none, and refuses them just when their register differs or a plate is off the track.
+- Starting from a tracker's counts gives the very tracker that a restart would. On a lengthened line
+  they're never refused, the old plates keep their counts, and the new ones have none.
 - The reckoned place is set, carried, turned, counted and dropped as "How far to trust a reckoned
   place" says. While the misread marks are within the limit, a firm fix sets it to the true place,
   and once it's right, no amount of snow loses or misplaces it.
 
-`lay_out`, `lengthen`, `mistakes`, `locate`, `read`, `turn_back` and `reckoned_place` are also
-proved to end, and never to panic, given arguments that pass the checks at run time below.
+`lay_out`, `lengthen`, `mistakes`, `locate`, `read`, `turn_back`, `reckoned_place`, `counts` and
+`resume` are also proved to end, and never to panic, given arguments that pass the checks at run
+time below.
 
 Where the proofs stop:
 - They can't know where the vehicle is. They suppose that the caller told of every turn and missed
@@ -279,6 +314,7 @@ Only tested:
 - The register's feedback rule, and which registers a plan tries, since the claims use the code's
   own. The standard registers' first plates are pinned, so a plan's plates can't change unnoticed.
 - That the report takes three passes by default.
+- Storing counts. test/saved_counts.stet takes them through a JSON file, as shown above.
 - Speed. test/cheap_tracking.stet checks that a tracked mark is far quicker than a search, with or
   without turns, and a search far quicker than a scan. On tracks of about 1 to 5 million plates, it
   also checks that drifts and deep snow never make a search slower than a scan, and that

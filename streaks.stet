@@ -50,6 +50,29 @@ internal inline fn Streaks.record(edit self, position: Int, direction: Direction
   streak = if is_wrong { streak.saturating_add(1) } else { 0 }
 }
 
+internal fn Streaks.restore(edit self, position: Int, count: PlateCount) {
+  @by_plate[position] = count
+}
+
+// The counts of just the plates that have passes against them, in order of position.
+internal fn Streaks.blamed(self) -> Map<Int, PlateCount> {
+  var plates = Map<Int, PlateCount>()
+  for position, count in @by_plate {
+    invariant every other: Int {
+      plates.get(other)
+        == if 0 <= other < position and @by_plate[other].total() > 0 {
+          some(@by_plate[other])
+        } else {
+          none
+        }
+    }
+
+    if count.total() > 0 { plates[position] = count }
+  }
+
+  plates
+}
+
 // The positions of the plates that have at least this many passes against them, in order.
 internal fn Streaks.at_least(self, passes: Passes) -> List<Int> {
   claim every position in result {

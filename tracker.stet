@@ -169,7 +169,20 @@ pub fn Tracker.resume(take track: Track, counts: Counts) -> Tracker fails Counts
   claim never panics
   claim terminates
 
-  Tracker.new(track)
+  if counts.register != track.register { fail :other_register }
+  var streaks = Streaks.new(track.length())
+  for position, count in counts.plates {
+    invariant streaks.by_position().size == track.length()
+    invariant every at, restored in streaks.by_position() {
+      restored
+        == if _rest.has(at) { PlateCount {} } else { counts.plates.get(at) else PlateCount {} }
+    }
+
+    if not (0 <= position < track.length()) { fail :off_track(position) }
+    streaks.restore(position, count)
+  }
+
+  Tracker { streaks, track }
 }
 
 // Takes the next plate's mark, and says where the vehicle is. On a run with no turns, that's the
@@ -471,7 +484,7 @@ pub fn Tracker.counts(self) -> Counts {
   claim never panics
   claim terminates
 
-  Counts { register: @track.register, plates: Map() }
+  Counts { register: @track.register, plates: @streaks.blamed() }
 }
 
 // Forgets the reckoned place and the marks, even those still waiting to be judged, but not which
@@ -482,9 +495,11 @@ pub fn Tracker.restart(edit self) {
   claim @wrong_passes() == (old self).wrong_passes() and @unjudged_marks() == 0
 
   @marks = proof_only([])
+  @reading = Reading {}
   @has_turned = false
   @in_window = Stretch {}
   @unjudged = Stretch {}
   @start = none
   @reckoned_start = none
+  @marks_since_fix = 0
 }
