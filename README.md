@@ -130,8 +130,29 @@ Treat any other fix as a hint. It's right if the misread plates are within the l
 too many and about half of the window hidden, a third of readings can give another place, anywhere
 on the track.
 
-**Even a firm fix can be wrong when more plates than the limit are misread.** That's far rarer, but
-the report can then list sound plates, even ones that weren't passed.
+**Even a firm fix can be wrong when more plates than the limit are misread, and with a short window
+that's common.** The marks then look like a good reading of another place, so nothing in the answer
+shows it. The report can then list sound plates, even ones that weren't passed.
+
+bench/wrong_fixes.stet counted these firm, wrong fixes in a million readings, at random places and
+with the damage at random. The snow is whichever number of hidden marks gave the most.
+
+| Window | Plates, protection | Correction limit | One more misread than the limit | The same, in snow | Half of the window misread |
+|-|-|-|-|-|-|
+| 16 | 40, 1 | 1 | 22,116 | 4,263 | 10,581 |
+| 20 | 100, 1 | 1 | 1,578 | 325 | 3,199 |
+| 24 | 300, 1 | 1 | 570 | 67 | 764 |
+| 32 | 500, 2 | 2 | 89 | 19 | 112 |
+| 48 | 10,000, 2 | 2 | 2 | 0 | 1 |
+| 64 | 500, 2 | 6 | 0 | 1 | 0 |
+| 64 | 10,000, 5 | 5 | 0 | 0 | 0 |
+| 64 | 988,232, 3 | 3 | 0 | 0 | 0 |
+| 64 | 7,380,996, 2 | 2 | 0 | 0 | 0 |
+
+**Choose a window of 64, the default, wherever a wrong place could do harm.** Even there it's rare
+and not impossible, as the 1 shows. A shorter window gives its first fix after fewer plates, but
+choose it only if the misread marks will stay within the limit, or you have another way to check the
+place. With a window of 16, two misread marks gave a firm, wrong fix in 2% of readings.
 
 ## How far to trust a reckoned place
 

@@ -112,3 +112,22 @@ test "it takes a full window, and ignores what came before" {
   expect track.locate(marks.reversed())
     == :found(Fix { position: 100, direction: :backward, misread: 0, hidden: 0, is_firm: true })
 }
+
+// The marks can't settle these, so README.md warns of them.
+test "with a window of 16, two misread marks give a firm, wrong fix in 2% of readings" {
+  track = Track.lay_out(Plan { length: 40, protection: 1, window: 16 })
+  var readings = 0, firm_and_wrong = 0
+  for view in views_of(track) {
+    for second in 0..16 {
+      for first in 0..second {
+        marks = List.filled_by(16, k => weather.mark(view.marks[k] != (k == first or k == second)))
+        readings += 1
+        :found(fix) = track.locate(marks) else continue
+        is_right = (fix.position, fix.direction) == (view.place.position, view.place.direction)
+        if fix.is_firm and not is_right { firm_and_wrong += 1 }
+      }
+    }
+  }
+
+  expect (firm_and_wrong, readings) == (132, 6_000)
+}
