@@ -51,7 +51,6 @@ pub fn clean_drive_gives_no_fix(track: Track, other: Track, first: Place, turns:
   if track.mistakes(other) { return true }
   var tracker = Tracker.new(track), at = first.position, is_forward = first.direction is :forward
   for is_turn in turns {
-    invariant identical(tracker.track, track) and -1 <= at <= other.length()
     invariant are_plates_of(other, tracker.marks, at, is_forward, tracker.ahead(), track.window())
 
     if is_turn {

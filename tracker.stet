@@ -172,7 +172,6 @@ pub fn Tracker.resume(take track: Track, counts: Counts) -> Tracker fails Counts
   if counts.register != track.register { fail :other_register }
   var streaks = Streaks.new(track.length())
   for position, count in counts.plates {
-    invariant streaks.by_position().size == track.length()
     invariant every at, restored in streaks.by_position() {
       restored
         == if _rest.has(at) { PlateCount {} } else { counts.plates.get(at) else PlateCount {} }

@@ -11,12 +11,6 @@ internal proof fn clean_marks_fit_lookalikes(
   claim track.hidden_in(marks) == 0
   claim every own: Place {
     track.fits(own, marks) == track.looks_like(own, other, place)
-  } by {
-    count_same(
-      range_list(0, track.window()),
-      k => track.is_misread(own, marks, k),
-      k => track.layout().reads_long(own, k) != track.view_of(other).reads_long(place, k),
-    )
   }
 }
 
@@ -54,8 +48,5 @@ proof fn count_from_either_end(
   decreases count
   claim range_list(0, count).count(one) == range_list(size - count, size).count(other)
 
-  if count > 0 {
-    count_from_either_end(size, count - 1, one, other)
-    range_list_join(size - count, size - count + 1, size)
-  }
+  if count > 0 { count_from_either_end(size, count - 1, one, other) }
 }
