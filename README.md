@@ -82,8 +82,8 @@ differ. One answer doesn't settle the other, since each track goes by its own wi
 limit. Ask again whenever either line is lengthened.
 
 **The check doesn't cover misreads or snow.** With either, a tracker can give a fix on a line that
-it doesn't mistake, and that fix may be firm. Nor does it cover a window that's partly on each line,
-at a junction, so restart there.
+it doesn't mistake, and that fix may be firm. Nor does it cover a missed plate, an untold turn, or a
+window that's partly on each line, as at a junction.
 
 ## Lengthening a line
 
@@ -274,7 +274,8 @@ Proved of `mistakes`:
 - It's true just when some window of this track differs in no more than its limit from as many
   plates in a row of the other, in either direction.
 - If it's false, a new tracker gives no fix on a drive along the other with nothing misread or
-  hidden, wherever that starts and however it turns. If it's true, a drive from end to end gives one.
+  hidden, wherever that starts and however it turns. If it's true, such a drive from the first plate
+  to the last gives one.
 
 Proved of `locate`, and of `read` for the tracker's window, however often the vehicle turned in it:
 - A full window with no more misread and hidden marks than the limit gives the exact position and
@@ -318,8 +319,9 @@ time below.
 
 Where the proofs stop:
 - They can't know where the vehicle is. They suppose that the caller told of every turn and missed
-  no plate, and that the whole window is on this track. So they don't cover a tracker of the old
-  track on a lengthened line's new plates, where it can give a firm fix that's wrong.
+  no plate, and that the whole window is on this track, or for `mistakes` on the other. So they
+  don't cover a tracker of the old track on a lengthened line's new plates, where it can give a firm
+  fix that's wrong.
 - With more misread marks than the limit, a fix can be wrong. If it's firm, the wrong plates are
   judged, and the reckoned place is wrong too.
 - They don't cover running out of memory, or how long anything takes.
@@ -338,9 +340,10 @@ Only tested:
 - Storing counts. test/saved_counts.stet takes them through a JSON file, as shown above.
 - Speed. test/cheap_tracking.stet checks that a tracked mark is far quicker than a search, with or
   without turns, and a search far quicker than a scan. On tracks of about 1 to 5 million plates, it
-  also checks that drifts and deep snow never make a search slower than a scan, and that
-  `mistakes` takes at most twice as long as the drive. Nothing checks the speed of laying out or
-  lengthening.
+  also checks that drifts and deep snow never make a search slower than a scan, and that `mistakes`
+  takes at most twice as long as the drive. Nothing checks the speed of laying out, lengthening,
+  `counts` or `resume`.
+- How rare a firm, wrong fix is. Those figures are measured, and a test counts just the 2%.
 
 The tests also compare the answers with plain versions that look at every window and every pair.
 test/snow.stet does that for readings in snow, on tracks of up to 1,100,000 plates.

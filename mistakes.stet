@@ -53,11 +53,3 @@ pub spec fn Track.has_lookalike_on(self, other: Track) -> Bool {
     any place: Place { @looks_like(own, other, place) }
   }
 }
-
-// Whether the last window of these marks is what's behind a place on the other track.
-pub spec fn Track.is_clean_reading(self, other: Track, place: Place, marks: [Mark]) -> Bool {
-  marks.size >= @window() and @view_of(other).has(place) and every k in 0..@window() {
-    marks[marks.size - @window() + k]
-      == if @view_of(other).reads_long(place, k) { Mark.long } else { Mark.short }
-  }
-}

@@ -34,12 +34,11 @@ pub fn counts_outlast_lengthening(tracker: Tracker, extra: Int) -> ProofOnly<Boo
 
   longer = tracker.track.lengthen(extra) catch _ { return proof_only(true) }
   resumed = Tracker.resume(longer, tracker.counts())
-  proof_only(
-    every position,
-    count in resumed.wrong_passes() {
-      count == (tracker.wrong_passes().get(position) else PlateCount {})
-    },
-  )
+  spec are_kept = every position, count in resumed.wrong_passes() {
+    count == (tracker.wrong_passes().get(position) else PlateCount {})
+  }
+
+  proof_only(are_kept)
 }
 
 // If a track doesn't mistake another, no clean drive along that other gives a fix, wherever it

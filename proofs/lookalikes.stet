@@ -1,6 +1,14 @@
 // Why a drive along another track in one direction finds any lookalike.
 part of track
 
+// Whether the last window of these marks is what's behind a place on the other track.
+spec fn Track.is_clean_reading(self, other: Track, place: Place, marks: [Mark]) -> Bool {
+  marks.size >= @window() and @view_of(other).has(place) and every k in 0..@window() {
+    marks[marks.size - @window() + k]
+      == if @view_of(other).reads_long(place, k) { Mark.long } else { Mark.short }
+  }
+}
+
 internal proof fn clean_marks_fit_lookalikes(
   track: Track,
   other: Track,
