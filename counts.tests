@@ -46,12 +46,44 @@ test "the report outlasts lengthening" {
   expect reports(tracker) == [[5_000], [], []]
 }
 
+test "counts carry over to another plan with the same register" {
+  register = long_track().register
+  plan = each(
+    Plan { length: 20_000, protection: 4, register },
+    Plan { length: 6_000, protection: 2, window: 48, register },
+  )
+
+  saved = Counts {
+    register,
+    plates: Map.of_pairs([(5_000, PlateCount { forward: 2, backward: 1 })]),
+  }
+
+  tracker = Tracker.resume(Track.lay_out(plan), saved)
+  expect tracker.faulty_plates() == [5_000] and tracker.counts() == saved
+  expect saved == three_wrong_passes()
+}
+
 test "counts are refused on a track that lacks their plate, or has another register" {
   expect default_branch().register == long_track().register
   expect Tracker.resume(default_branch(), three_wrong_passes()) fails :off_track(5_000)
 
   other = Track.lay_out(Plan { length: 10_000, protection: 3, register: own_register })
   expect Tracker.resume(other, three_wrong_passes()) fails :other_register
+}
+
+fn refusal_text(plan: Plan) -> Text? {
+  _ = Tracker.resume(Track.lay_out(plan), three_wrong_passes()) catch CountsRefusal(reason) {
+    return "{reason}"
+  }
+
+  none
+}
+
+test "a refusal says why in words, and names the register if the counts have both faults" {
+  expect refusal_text(Plan { length: 3_000, protection: 3, register: own_register })
+    == "the counts come from a track with another register"
+  expect refusal_text(Plan { length: 5_000, protection: 5 })
+    == "the counts name plate 5000, which is off the track"
 }
 
 test "counts may name the plates at both ends, in any order, but none beyond" {

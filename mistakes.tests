@@ -18,6 +18,11 @@ test "two lines from default plans mistake each other" {
   expect main_line.mistakes(branch) and branch.mistakes(main_line)
 }
 
+test "a track mistakes itself" {
+  track = each(long_track(), Track.lay_out(Plan { length: 40, protection: 1, window: 16 }))
+  expect track.mistakes(track)
+}
+
 test "a branch with its own register isn't mistaken, either way round" {
   branch = Track.lay_out(Plan { length: 3_000, protection: 3, register: own_register })
   expect not long_track().mistakes(branch) and not branch.mistakes(long_track())

@@ -108,6 +108,19 @@ test "lengths and protections that no track could have are refused" {
   }) fails :too_much_protection
 }
 
+fn refusal_text(plan: Plan) -> Text? {
+  _ = Track.lay_out(plan) catch reason { return "{reason}" }
+  none
+}
+
+test "a refusal says why in words" {
+  expect refusal_text(Plan { length: 63, protection: 0 }) == "the track is shorter than its window"
+  expect refusal_text(Plan { length: 64, protection: 32 })
+    == "not even a track of one window has that much protection"
+  expect refusal_text(Plan { length: 2_147_483_648, protection: 0 })
+    == "a track can't have more than 2147483647 plates"
+}
+
 fn sizes(track: Track) -> (Int, Int, Int) {
   (track.length(), track.distance, track.correction_limit())
 }
@@ -187,6 +200,23 @@ test "lengthening is refused even if another register would do" {
   short = Track.lay_out(Plan { length: 89, protection: 2, window: 32 })
   expect short.lengthen(11) fails :too_long(89)
   expect Track.lay_out(Plan { length: 100, protection: 2, window: 32 }).length() == 100
+}
+
+test "a line grows further if its register comes from a plan of its final length" {
+  expect long_track().lengthen(2026).length() == 12_026
+  expect long_track().lengthen(2027) fails :too_long(12_026)
+
+  register = Track.lay_out(Plan { length: 28_171, protection: 5 }).register
+  expect register == Register { taps: 0x9596_eb93, seed: 0x250f_aafc }
+  short = Track.lay_out(Plan { length: 10_000, protection: 5, register })
+  expect short.lengthen(18_171).length() == 28_171
+  expect short.lengthen(18_172) fails :too_long(28_171)
+}
+
+test "a plan with a line's register and less protection goes further on the same plates" {
+  short = long_track()
+  long = Track.lay_out(Plan { length: 20_000, protection: 4, register: short.register })
+  expect pattern(long).starts_with(pattern(short)) and long.correction_limit() == 4
 }
 
 test "a line can't be lengthened until its windows repeat, even with no protection" {

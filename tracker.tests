@@ -203,3 +203,44 @@ test "there's no reckoned place without a firm fix" {
     expect not (answer is :found(fix) and fix.is_firm) and place is none
   }
 }
+
+// The marks can't show a slip at once, so README.md warns of these two.
+test "a missed plate gives firm fixes that are one plate short, and blames sound plates" {
+  var tracker = Tracker.new(long_track())
+  _ = read_route(edit tracker, span(4_800, 5_000))
+  for at in span(5_002, 5_199) {
+    position = if at <= 5_008 { at - 1 } else { at }
+    answer = tracker.read(tracker.track.plate(at))
+    if 5_009 <= at <= 5_052 {
+      expect answer == :unknown(:nothing_fits)
+    } else {
+      expect answer is :found(fix)
+        and (fix.position, fix.direction, fix.is_firm) == (position, :forward, true)
+    }
+  }
+
+  expect tracker.faulty_plates(passes: 1) == span(5_002, 5_006)
+  expect tracker.faulty_plates(passes: 2).is_empty()
+}
+
+test "an untold turn gives firm fixes that carry on forward, and blames sound plates" {
+  var tracker = Tracker.new(long_track())
+  _ = read_route(edit tracker, span(4_800, 5_000))
+  for step, at in span(5_000, 4_800) {
+    (position, direction) = if step < 7 {
+      (5_001 + step, Direction.forward)
+    } else {
+      (at, Direction.backward)
+    }
+
+    answer = tracker.read(tracker.track.plate(at))
+    if 4_945 <= at <= 4_993 {
+      expect answer == :unknown(:nothing_fits)
+    } else {
+      expect answer is :found(fix)
+        and (fix.position, fix.direction, fix.is_firm) == (position, direction, true)
+    }
+  }
+
+  expect tracker.faulty_plates(passes: 1) == [5_001, 5_002, 5_004, 5_005, 5_007]
+}
