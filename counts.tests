@@ -1,13 +1,11 @@
 import random
+import ./helpers/drives { drive, reports, span, trip }
+import ./helpers/tracks { UsefulWindow, default_branch, long_track, own_register, some_track }
 import ./layout { Direction }
 import ./register { Register }
 import ./streaks { PlateCount }
 import ./track { Plan, Track }
 import ./tracker { Tracker }
-import ./weather {
-  UsefulWindow, default_branch, long_track, own_register, read_route, reports, some_track, span,
-  trip,
-}
 
 // Builds the counts again from their numbers alone, as another run would.
 fn rebuilt(saved: Counts) -> Counts {
@@ -123,8 +121,8 @@ test "a tracker that starts from saved counts goes on as a restarted one does" (
       end = if leg % 2 == 0 { at + rng.below(plates.size - at) } else { rng.below(at + 1) }
       snow = rng.float().powi(6)
       (wrong, hidden) = (bent.filter(_ => rng.chance(0.8)), plates.filter(_ => rng.chance(snow)))
-      expect read_route(edit resumed, span(at, end), wrong, hidden)
-        == read_route(edit kept, span(at, end), wrong, hidden)
+      expect drive(edit resumed, span(at, end), wrong, hidden).answers
+        == drive(edit kept, span(at, end), wrong, hidden).answers
       expect resumed.reckoned_place() == kept.reckoned_place() and reports(resumed) == reports(kept)
       resumed.turn_back()
       kept.turn_back()

@@ -1,11 +1,18 @@
 import random
+import ./helpers/drives { fix_at, mark_of }
+import ./helpers/tracks { UsefulWindow, some_track, views_of }
 import ./plain
 import ./reading { Mark }
 import ./track { Fix, Plan, Track }
-import ./weather { UsefulWindow, damaged, some_track, views_of }
 
-fn fix_at(view: plain.View, misread: Int, hidden: Int, is_firm: Bool) -> Fix {
-  Fix { position: view.place.position, direction: view.place.direction, misread, hidden, is_firm }
+// Reads the plates with exactly this many misread, and this many others hidden.
+fn damaged(plates: [Bool], misread: Int, hidden: Int, edit rng: random.Rng) -> List<Mark> {
+  var marks = plates.map(mark_of)
+  for count, at in rng.sample(List.filled_by(plates.size, at => at), misread + hidden) {
+    marks[at] = if count < misread { mark_of(not plates[at]) } else { :hidden }
+  }
+
+  marks
 }
 
 test "errors within the limit give the exact place, from every place" {
@@ -16,7 +23,8 @@ test "errors within the limit give the exact place, from every place" {
   for view in views_of(track) {
     for misread in [0, rng.below(limit + 1), limit] {
       marks = damaged(view.marks, misread, limit - misread, edit rng)
-      expect track.locate(marks) == :found(fix_at(view, misread, limit - misread, is_firm: true))
+      expect track.locate(marks)
+        == fix_at(view.place.position, view.place.direction, misread, limit - misread)
     }
   }
 }
@@ -26,10 +34,10 @@ test "every pair of errors is corrected on a track that allows two" {
   for view in views_of(track) {
     for second in 0..24 {
       for first in 0..second {
-        var marks = view.marks.map(weather.mark)
-        marks[first] = weather.mark(not view.marks[first])
-        marks[second] = weather.mark(not view.marks[second])
-        expect track.locate(marks) == :found(fix_at(view, 2, 0, is_firm: true))
+        var marks = view.marks.map(mark_of)
+        marks[first] = mark_of(not view.marks[first])
+        marks[second] = mark_of(not view.marks[second])
+        expect track.locate(marks) == fix_at(view.place.position, view.place.direction, misread: 2)
       }
     }
   }
@@ -41,12 +49,11 @@ test "one more hidden mark makes a firm fix doubtful, at an odd distance or an e
   expect track.distance == distance
 
   var marks = List.filled_by(64, k => track.plate(last - 63 + k))
-  marks[30] = weather.mark(marks[30] is :short)
+  marks[30] = mark_of(marks[30] is :short)
   hidden = each(most_hidden, most_hidden + 1)
   for k in 0..hidden { marks[k] = :hidden }
   is_firm = hidden == most_hidden
-  expect track.locate(marks)
-    == :found(Fix { position: last, direction: :forward, misread: 1, hidden, is_firm })
+  expect track.locate(marks) == fix_at(last, :forward, misread: 1, hidden, is_firm)
 }
 
 test "no depth of snow gives a wrong place" (window: UsefulWindow, extra: u8, seed: u64) {
@@ -57,7 +64,7 @@ test "no depth of snow gives a wrong place" (window: UsefulWindow, extra: u8, se
   for hidden in 0..=window - misread {
     answer = track.locate(damaged(view.marks, misread, hidden, edit rng))
     is_firm = 2 * misread + hidden < track.distance
-    expect answer == :found(fix_at(view, misread, hidden, is_firm))
+    expect answer == fix_at(view.place.position, view.place.direction, misread, hidden, is_firm)
       or hidden > 0 and answer == :unknown(:several_fit)
   }
 }
@@ -88,7 +95,7 @@ test "snow over just the plates that tell two places apart leaves the answer unk
   track = Track.lay_out(Plan { length: 300, protection: 5 })
   views = views_of(track)
   for other in views[1..] {
-    var marks = views[0].marks.map(weather.mark)
+    var marks = views[0].marks.map(mark_of)
     for k in 0..64 {
       if other.marks[k] != views[0].marks[k] { marks[k] = :hidden }
     }
@@ -107,10 +114,8 @@ test "it takes a full window, and ignores what came before" {
   track = Track.lay_out(Plan { length: 300, protection: 3 })
   marks = List.filled_by(64, k => track.plate(100 + k))
   expect track.locate(marks[..each(0, 1, 63)]) == :unknown(:too_few_marks)
-  expect track.locate(List.filled(10, Mark.hidden) + marks)
-    == :found(Fix { position: 163, direction: :forward, misread: 0, hidden: 0, is_firm: true })
-  expect track.locate(marks.reversed())
-    == :found(Fix { position: 100, direction: :backward, misread: 0, hidden: 0, is_firm: true })
+  expect track.locate(List.filled(10, Mark.hidden) + marks) == fix_at(163, :forward)
+  expect track.locate(marks.reversed()) == fix_at(100, :backward)
 }
 
 // The marks can't settle these, so README.md warns of them.
@@ -120,7 +125,7 @@ test "with a window of 16, two misread marks give a firm, wrong fix in 2% of rea
   for view in views_of(track) {
     for second in 0..16 {
       for first in 0..second {
-        marks = List.filled_by(16, k => weather.mark(view.marks[k] != (k == first or k == second)))
+        marks = List.filled_by(16, k => mark_of(view.marks[k] != (k == first or k == second)))
         readings += 1
         :found(fix) = track.locate(marks) else continue
         is_right = (fix.position, fix.direction) == (view.place.position, view.place.direction)

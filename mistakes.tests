@@ -1,19 +1,15 @@
 import random
+import ./helpers/drives { drive, fix_at, mark_of, span }
+import ./helpers/tracks { UsefulWindow, default_branch, long_track, own_register }
 import ./plain
 import ./register { Register }
 import ./track { Answer, Fix, Plan, Track }
 import ./tracker { Tracker }
-import ./weather { UsefulWindow, default_branch, long_track, own_register, span }
-
-// The answers of a track's tracker along these plates of another, with nothing misread or hidden.
-fn drive_along(track: Track, other: Track, route: [Int]) -> List<Answer> {
-  var tracker = Tracker.new(track)
-  route.map(at => tracker.read(other.plate(at)))
-}
 
 test "two lines from default plans mistake each other" {
   (main_line, branch) = (long_track(), default_branch())
-  answers = drive_along(main_line, branch, span(0, 2_999))
+  var tracker = Tracker.new(main_line)
+  answers = drive(edit tracker, span(0, 2_999), along: branch).answers
   expect answers.count(answer => answer is :found(fix) and fix.is_firm) == 2_937
   expect main_line.mistakes(branch) and branch.mistakes(main_line)
 }
@@ -31,8 +27,9 @@ test "a branch with its own register isn't mistaken, either way round" {
 test "a track may mistake another that doesn't mistake it" {
   short = Track.lay_out(Plan { length: 500, protection: 2, window: 32 })
   long = Track.lay_out(Plan { length: 20_000, protection: 5 })
-  expect drive_along(short, long, span(5_221, 5_252)).last()
-    == :found(Fix { position: 264, direction: :forward, misread: 2, hidden: 0, is_firm: true })
+  var tracker = Tracker.new(short)
+  expect drive(edit tracker, span(5_221, 5_252), along: long).answer_at(5_252)
+    == fix_at(264, :forward, misread: 2)
   expect short.mistakes(long) and not long.mistakes(short)
 }
 
@@ -72,7 +69,7 @@ test "a track mistakes another just when a clean drive along it gives a fix, eit
   var rng = random.new(seed)
   (track, other) = (random_track(window, edit rng), random_track(other_window, edit rng))
   var model = plain.Tracker.new(plain.plates(track.register, track.length()), window)
-  outward = plain.plates(other.register, other.length()).map(weather.mark)
+  outward = plain.plates(other.register, other.length()).map(mark_of)
   for marks in [outward, outward.reversed()] {
     model.restart()
     expect track.mistakes(other) == marks.any(mark => model.read(mark) is :found(_))

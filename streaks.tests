@@ -1,71 +1,73 @@
 import random
+import ./helpers/drives { drive, fix_at, reports, span, span_going, trip }
+import ./helpers/tracks { UsefulWindow, long_track, some_track }
 import ./layout { Direction, Place }
 import ./plain { Verdict, passes_against }
 import ./track { Answer, Fix, Plan, Track }
 import ./tracker { Tracker }
-import ./weather { UsefulWindow, long_track, read_route, reports, some_track, span, trip }
 
 const length = 200
 
 fn new_tracker() -> Tracker { Tracker.new(Track.lay_out(Plan { length, protection: 4 })) }
 
-// Reads these plates after a restart, and returns the answer at each.
-fn run(edit tracker: Tracker, route: [Int], wrong: [Int], hidden: [Int] = []) -> List<Answer> {
-  tracker.restart()
-  read_route(edit tracker, route, wrong, hidden)
-}
-
-// Drives the whole track after a restart.
-fn drive(edit tracker: Tracker, direction: Direction, wrong: [Int], hidden: [Int] = []) {
-  route = if direction is :forward { span(0, length - 1) } else { span(length - 1, 0) }
-  _ = run(edit tracker, route, wrong, hidden)
-}
-
-fn forward_fix(position: Int, misread: Int, hidden: Int, is_firm: Bool) -> Answer {
-  :found(Fix { position, direction: :forward, misread, hidden, is_firm })
-}
+fn end_to_end(direction: Direction) -> List<Int> { span_going(direction, 0, length - 1) }
 
 test "a plate is reported on its third wrong pass, even at an end of the track" {
   var tracker = new_tracker()
   wrong = [0, 63, 64, 199]
-  drive(edit tracker, :forward, wrong)
-  drive(edit tracker, :backward, wrong)
+  _ = drive(edit tracker, end_to_end(:forward), wrong)
+  tracker.restart()
+  _ = drive(edit tracker, end_to_end(:backward), wrong)
   expect tracker.faulty_plates().is_empty() and tracker.faulty_plates(passes: 2) == wrong
-  drive(edit tracker, each(Direction.all), wrong)
+  tracker.restart()
+  _ = drive(edit tracker, end_to_end(each(Direction.all)), wrong)
   expect tracker.faulty_plates() == wrong and tracker.faulty_plates(passes: 4).is_empty()
 }
 
 test "snow neither blames a plate nor clears it, and a right reading the same way clears it" {
   var tracker = new_tracker()
-  for _ in 0..3 { drive(edit tracker, :forward, [70], hidden: [90]) }
-  drive(edit tracker, :forward, [], hidden: [70, 90])
+  for _ in 0..3 {
+    tracker.restart()
+    _ = drive(edit tracker, end_to_end(:forward), wrong: [70], hidden: [90])
+  }
+
+  tracker.restart()
+  _ = drive(edit tracker, end_to_end(:forward), hidden: [70, 90])
   expect tracker.faulty_plates() == [70] and tracker.faulty_plates(passes: 1) == [70]
-  drive(edit tracker, :backward, [])
+  tracker.restart()
+  _ = drive(edit tracker, end_to_end(:backward))
   expect tracker.faulty_plates() == [70]
-  drive(edit tracker, :forward, [])
+  tracker.restart()
+  _ = drive(edit tracker, end_to_end(:forward))
   expect tracker.faulty_plates(passes: 1).is_empty()
 }
 
 test "a plate that's read while the vehicle is lost is judged once it's found" {
   var tracker = new_tracker()
-  drive(edit tracker, :forward, [131], hidden: List.filled_by(60, k => 70 + k))
+  _ = drive(edit tracker, end_to_end(:forward), wrong: [131], hidden: span(70, 129))
   expect tracker.faulty_plates(passes: 1) == [131] and tracker.faulty_plates(passes: 2).is_empty()
 }
 
 test "a plate that has been wrong for a long time stays reported" {
   var tracker = new_tracker()
-  for _ in 0..260 { drive(edit tracker, :forward, [5]) }
+  for _ in 0..260 {
+    tracker.restart()
+    _ = drive(edit tracker, end_to_end(:forward), wrong: [5])
+  }
+
   expect tracker.faulty_plates(passes: 255) == [5]
-  drive(edit tracker, :backward, each([], [5]))
+  tracker.restart()
+  _ = drive(edit tracker, end_to_end(:backward), wrong: each([], [5]))
   expect tracker.faulty_plates(passes: 255) == [5]
 }
 
 test "a wrong fix beside a drift blames no plate, though it's still given" {
   var tracker = Tracker.new(long_track())
   for _ in 0..3 {
-    answers = run(edit tracker, span(100, 400), wrong: span(200, 205), hidden: span(206, 235))
-    expect answers[240 - 100] == forward_fix(3_025, misread: 5, hidden: 30, is_firm: false)
-    expect answers.last() == forward_fix(400, misread: 0, hidden: 0, is_firm: true)
+    tracker.restart()
+    run = drive(edit tracker, span(100, 400), wrong: span(200, 205), hidden: span(206, 235))
+    expect run.answer_at(240) == fix_at(3_025, :forward, misread: 5, hidden: 30, is_firm: false)
+    expect run.answer_at(400) == fix_at(400, :forward)
   }
 
   expect tracker.faulty_plates() == span(200, 204)
@@ -78,7 +80,7 @@ test "bent plates beside a drift get no sound plate blamed, wherever they are" {
     route = span(spot - 100, spot + 200)
     for way in [route, route.reversed()] {
       var tracker = Tracker.new(track)
-      _ = run(edit tracker, way, wrong: bent, hidden: span(spot + 6, spot + 35))
+      _ = drive(edit tracker, way, wrong: bent, hidden: span(spot + 6, spot + 35))
       expect tracker.faulty_plates(passes: 1) == span(spot, spot + 4)
     }
   }
@@ -86,47 +88,53 @@ test "bent plates beside a drift get no sound plate blamed, wherever they are" {
 
 test "a firm fix beyond the correction limit judges plates" {
   var tracker = Tracker.new(long_track())
-  answers = run(edit tracker, span(1_000, 1_063), wrong: [1_030], hidden: span(1_000, 1_007))
-  expect answers.last() == forward_fix(1_063, misread: 1, hidden: 8, is_firm: true)
+  run = drive(edit tracker, span(1_000, 1_063), wrong: [1_030], hidden: span(1_000, 1_007))
+  expect run.answer_at(1_063) == fix_at(1_063, :forward, misread: 1, hidden: 8)
   expect tracker.faulty_plates(passes: 1) == [1_030]
 }
 
 test "marks wait through a doubtful fix, and the next firm one judges them once" {
   var tracker = Tracker.new(long_track())
-  answers = run(edit tracker, span(1_000, 1_063), wrong: [1_030], hidden: span(1_000, 1_008))
-  expect answers.last() == forward_fix(1_063, misread: 1, hidden: 9, is_firm: false)
+  run = drive(edit tracker, span(1_000, 1_063), wrong: [1_030], hidden: span(1_000, 1_008))
+  expect run.answer_at(1_063) == fix_at(1_063, :forward, misread: 1, hidden: 9, is_firm: false)
   expect tracker.faulty_plates(passes: 1).is_empty()
 
-  expect tracker.read(tracker.track.plate(1_064))
-    == forward_fix(1_064, misread: 1, hidden: 8, is_firm: true)
+  expect tracker.read(tracker.track.plate(1_064)) == fix_at(1_064, :forward, misread: 1, hidden: 8)
   expect tracker.faulty_plates(passes: 1) == [1_030] and tracker.faulty_plates(passes: 2).is_empty()
 }
 
 test "a mark that leaves the window before a fix is firm is never judged" {
   var tracker = Tracker.new(long_track())
-  _ = run(edit tracker, span(1_000, 1_200), wrong: [1_000], hidden: span(1_001, 1_012))
+  _ = drive(edit tracker, span(1_000, 1_200), wrong: [1_000], hidden: span(1_001, 1_012))
   expect tracker.faulty_plates(passes: 1).is_empty()
 }
 
 test "a mark that's waiting at a restart is never judged" {
   var tracker = Tracker.new(long_track())
-  _ = run(edit tracker, span(1_000, 1_063), wrong: [1_030], hidden: span(1_000, 1_008))
-  answers = run(edit tracker, span(1_064, 1_127), wrong: [])
-  expect answers.last() == forward_fix(1_127, misread: 0, hidden: 0, is_firm: true)
+  _ = drive(edit tracker, span(1_000, 1_063), wrong: [1_030], hidden: span(1_000, 1_008))
+  tracker.restart()
+  run = drive(edit tracker, span(1_064, 1_127))
+  expect run.answer_at(1_127) == fix_at(1_127, :forward)
   expect tracker.faulty_plates(passes: 1).is_empty()
 }
 
 test "only a firm fix clears a plate" {
   var tracker = Tracker.new(long_track())
   route = span(1_063, 1_000)
-  for _ in 0..3 { _ = run(edit tracker, route, wrong: [1_030]) }
+  for _ in 0..3 {
+    tracker.restart()
+    _ = drive(edit tracker, route, wrong: [1_030])
+  }
+
   expect tracker.faulty_plates() == [1_030]
 
-  doubtful = run(edit tracker, route, wrong: [], hidden: span(1_000, 1_010))
+  tracker.restart()
+  doubtful = drive(edit tracker, route, hidden: span(1_000, 1_010)).answers
   expect doubtful.last() is some(:found(fix)) and not fix.is_firm
   expect tracker.faulty_plates() == [1_030]
 
-  firm = run(edit tracker, route, wrong: [], hidden: span(1_000, 1_009))
+  tracker.restart()
+  firm = drive(edit tracker, route, hidden: span(1_000, 1_009)).answers
   expect firm.last() is some(:found(fix)) and fix.is_firm
   expect tracker.faulty_plates().is_empty()
 }
@@ -135,7 +143,8 @@ test "a plate is still reported in steady light snow" {
   var tracker = Tracker.new(long_track())
   route = span(1_000, 1_300)
   for _ in 0..3 {
-    _ = run(edit tracker, route, wrong: [1_155], hidden: route.filter(at => at % 10 == 0))
+    tracker.restart()
+    _ = drive(edit tracker, route, wrong: [1_155], hidden: route.filter(at => at % 10 == 0))
   }
 
   expect tracker.faulty_plates() == [1_155]
@@ -146,15 +155,16 @@ test "it's the measured distance that lets a fix judge, and not the correction l
   expect tracker.track.distance == 14 and tracker.track.correction_limit() == 6
 
   (hidden, is_firm) = each((11, true), (12, false))
-  answers = run(edit tracker, span(500, 563), wrong: [530], hidden: span(500, 499 + hidden))
-  expect answers.last() == forward_fix(563, misread: 1, hidden, is_firm)
+  run = drive(edit tracker, span(500, 563), wrong: [530], hidden: span(500, 499 + hidden))
+  expect run.answer_at(563) == fix_at(563, :forward, misread: 1, hidden, is_firm)
   expect tracker.faulty_plates(passes: 1) == if is_firm { [530] } else { [] }
 }
 
 test "a long damaged stretch is reported by its two ends" {
   var tracker = Tracker.new(long_track())
   for _ in 0..3 {
-    _ = run(edit tracker, span(4_800, 5_200), wrong: span(5_000, 5_029))
+    tracker.restart()
+    _ = drive(edit tracker, span(4_800, 5_200), wrong: span(5_000, 5_029))
   }
 
   expect tracker.faulty_plates() == span(5_000, 5_004) + span(5_025, 5_029)
@@ -190,12 +200,12 @@ test "wrong passes add up both ways, and are cleared one way at a time" {
 
 test "a pass has the direction in which its mark was read, though it's judged after a turn" {
   var tracker = Tracker.new(long_track())
-  answers = run(edit tracker, span(4_957, 5_020), wrong: [5_000], hidden: span(5_010, 5_020))
-  expect answers.last() == forward_fix(5_020, misread: 1, hidden: 11, is_firm: false)
+  run = drive(edit tracker, span(4_957, 5_020), wrong: [5_000], hidden: span(5_010, 5_020))
+  expect run.answer_at(5_020) == fix_at(5_020, :forward, misread: 1, hidden: 11, is_firm: false)
   expect reports(tracker) == [[], [], []]
 
   tracker.turn_back()
-  _ = read_route(edit tracker, span(5_020, 4_900))
+  _ = drive(edit tracker, span(5_020, 4_900))
   expect reports(tracker) == [[5_000], [], []]
 }
 
@@ -217,7 +227,8 @@ test "the report agrees with each plate's history" (passes: [Pass; 7], seed: u64
       }
     }
 
-    drive(edit tracker, pass.direction, wrong, hidden)
+    tracker.restart()
+    _ = drive(edit tracker, end_to_end(pass.direction), wrong, hidden)
     for count in 1..=3 {
       var expected = List<Int>()
       for k, history in histories {
@@ -260,7 +271,8 @@ test "in any weather, the report counts just the marks that a firm fix had in it
     snow = rng.float().powi(3)
     hidden = plates.filter(at => drift.has(at) or rng.chance(snow))
 
-    answers = run(edit tracker, way, wrong, hidden)
+    tracker.restart()
+    answers = drive(edit tracker, way, wrong, hidden).answers
     for step, at in way {
       if hidden.has(at) { continue }
       judged = judged_place(track, answers, step) else continue
@@ -282,7 +294,7 @@ test "in any weather, the report counts just the marks that a firm fix had in it
 // so once there's a fix, each pass is judged as it's made.
 test "three wrong passes running one way are reported, whatever happens the other way" (seed: u64) {
   var tracker = new_tracker(), rng = random.new(seed)
-  _ = run(edit tracker, span(0, 99), wrong: [])
+  _ = drive(edit tracker, span(0, 99))
   watched = rng.sample(span(90, 110), 4)
   var at = 99, direction = Direction.forward, histories = Map<(Int, Direction), List<Look>>()
   for _ in 0..60 {
@@ -291,7 +303,7 @@ test "three wrong passes running one way are reported, whatever happens the othe
     end = if direction is :forward { at + rng.below(121 - at) } else { at - rng.below(at - 79) }
     for plate in span(at, end) {
       look = if watched.has(plate) { try rng.choice(Look.all) } else { Look.right }
-      _ = read_route(
+      _ = drive(
         edit tracker,
         [plate],
         [plate].filter(_ => look is :wrong),

@@ -1,14 +1,11 @@
 import random
+import ./helpers/drives { drive, fix_at, mark_of, span }
+import ./helpers/tracks { UsefulWindow, long_track, some_track }
 import ./layout { Direction }
 import ./plain
 import ./reading { Mark }
 import ./track { Answer, Fix }
 import ./tracker { Reckoning, Tracker }
-import ./weather { UsefulWindow, long_track, read_route, some_track, span }
-
-fn firm_fix(position: Int, direction: Direction, misread: Int = 0, hidden: Int = 0) -> Answer {
-  :found(Fix { position, direction, misread, hidden, is_firm: true })
-}
 
 fn are_too_few(answers: [Answer]) -> Bool {
   answers.all(answer => answer == :unknown(:too_few_marks))
@@ -17,12 +14,12 @@ fn are_too_few(answers: [Answer]) -> Bool {
 test "a vehicle keeps its fix when it turns at a terminus" {
   var tracker = Tracker.new(long_track())
   (first, last, direction) = each((9_900, 9_999, Direction.backward), (99, 0, Direction.forward))
-  _ = read_route(edit tracker, span(first, last))
+  _ = drive(edit tracker, span(first, last))
   tracker.turn_back()
   expect tracker.reckoned_place() == Reckoning { position: last, direction, marks_since_fix: 0 }
 
   back = span(last, first)
-  expect read_route(edit tracker, back) == back.map(at => firm_fix(at, direction))
+  expect drive(edit tracker, back).answers == back.map(at => fix_at(at, direction))
   expect tracker.faulty_plates(passes: 1).is_empty()
 }
 
@@ -30,15 +27,15 @@ test "shunting gives a fix once it has covered a window of different plates" {
   var tracker = Tracker.new(long_track()), answers = List<Answer>()
   for leg in [span(1_000, 1_039), span(1_039, 1_030), span(1_030, 1_062)] {
     tracker.turn_back()
-    answers += read_route(edit tracker, leg)
+    answers += drive(edit tracker, leg).answers
   }
 
   expect answers.size == 83 and are_too_few(answers) and tracker.reckoned_place() is none
-  expect read_route(edit tracker, [1_063]) == [firm_fix(1_063, :forward)]
+  expect drive(edit tracker, [1_063]).answers == [fix_at(1_063, :forward)]
 
   tracker.turn_back()
   tracker.turn_back()
-  expect read_route(edit tracker, [1_064]) == [firm_fix(1_064, :forward)]
+  expect drive(edit tracker, [1_064]).answers == [fix_at(1_064, :forward)]
 
   tracker.restart()
   expect tracker.reckoned_place() is none
@@ -46,50 +43,50 @@ test "shunting gives a fix once it has covered a window of different plates" {
 
 test "a plate counts by its newest mark, and each crossing is a pass" {
   var tracker = Tracker.new(long_track())
-  _ = read_route(edit tracker, span(1_000, 1_100), wrong: [1_095], hidden: [1_090])
+  _ = drive(edit tracker, span(1_000, 1_100), wrong: [1_095], hidden: [1_090])
 
   tracker.turn_back()
-  back = read_route(edit tracker, span(1_100, 1_080), wrong: [1_095], hidden: [1_098, 1_097])
-  expect back[1_100 - 1_097] == firm_fix(1_097, :backward, misread: 1, hidden: 3)
-  expect back[1_100 - 1_090] == firm_fix(1_090, :backward, misread: 1, hidden: 2)
+  back = drive(edit tracker, span(1_100, 1_080), wrong: [1_095], hidden: [1_098, 1_097])
+  expect back.answer_at(1_097) == fix_at(1_097, :backward, misread: 1, hidden: 3)
+  expect back.answer_at(1_090) == fix_at(1_090, :backward, misread: 1, hidden: 2)
   expect tracker.faulty_plates(passes: 2) == [1_095] and tracker.faulty_plates(passes: 3).is_empty()
 
   tracker.turn_back()
-  again = read_route(edit tracker, span(1_080, 1_100), wrong: [1_095])
-  expect again.last() == firm_fix(1_100, :forward, misread: 1)
+  again = drive(edit tracker, span(1_080, 1_100), wrong: [1_095]).answers
+  expect again.last() == fix_at(1_100, :forward, misread: 1)
   expect tracker.faulty_plates(passes: 3) == [1_095]
 }
 
 test "marks go on waiting through turns, unless they're replaced" {
   var tracker = Tracker.new(long_track())
-  var answers = read_route(edit tracker, span(1_000, 1_039), wrong: [1_010, 1_035])
+  var answers = drive(edit tracker, span(1_000, 1_039), wrong: [1_010, 1_035]).answers
   for leg in [span(1_039, 1_030), span(1_030, 1_063)] {
     tracker.turn_back()
-    answers += read_route(edit tracker, leg)
+    answers += drive(edit tracker, leg).answers
   }
 
-  expect answers.pop() == firm_fix(1_063, :forward, misread: 1) and are_too_few(answers)
+  expect answers.pop() == fix_at(1_063, :forward, misread: 1) and are_too_few(answers)
   expect tracker.faulty_plates(passes: 1) == [1_010]
 }
 
 test "a wrong mark that's replaced while it waits is never judged" {
   var tracker = Tracker.new(long_track())
-  var answers = read_route(edit tracker, span(1_000, 1_039), wrong: [1_020])
+  var answers = drive(edit tracker, span(1_000, 1_039), wrong: [1_020]).answers
   tracker.turn_back()
-  answers += read_route(edit tracker, span(1_039, 976), wrong: [1_020])
-  expect answers.pop() == firm_fix(976, :backward, misread: 1) and are_too_few(answers)
+  answers += drive(edit tracker, span(1_039, 976), wrong: [1_020]).answers
+  expect answers.pop() == fix_at(976, :backward, misread: 1) and are_too_few(answers)
   expect tracker.faulty_plates(passes: 1) == [1_020] and tracker.faulty_plates(passes: 2).is_empty()
 }
 
 test "a first fix in the middle of the window judges the marks on both sides" {
   var tracker = Tracker.new(long_track())
-  _ = read_route(edit tracker, span(1_000, 1_063), wrong: [1_010], hidden: span(1_050, 1_059))
+  _ = drive(edit tracker, span(1_000, 1_063), wrong: [1_010], hidden: span(1_050, 1_059))
   tracker.turn_back()
-  back = read_route(edit tracker, span(1_063, 1_057), wrong: [1_062])
+  back = drive(edit tracker, span(1_063, 1_057), wrong: [1_062]).answers
   expect back.last() is some(:found(fix)) and not fix.is_firm
   expect tracker.faulty_plates(passes: 1).is_empty()
 
-  expect read_route(edit tracker, [1_056]) == [firm_fix(1_056, :backward, misread: 2, hidden: 6)]
+  expect drive(edit tracker, [1_056]).answers == [fix_at(1_056, :backward, misread: 2, hidden: 6)]
   expect tracker.faulty_plates(passes: 1) == [1_010, 1_062]
 }
 
@@ -116,7 +113,7 @@ test "errors within the limit give the exact place, however often the vehicle tu
       == if recent.size < window {
         :unknown(:too_few_marks)
       } else {
-        firm_fix(at, if step == 1 { :forward } else { :backward }, errors - hidden, hidden)
+        fix_at(at, if step == 1 { :forward } else { :backward }, errors - hidden, hidden)
       }
 
     if rng.chance(turn_chance) or not (0 <= at + step < track.length()) {
@@ -136,7 +133,7 @@ test "after a firm fix, the reckoned place is exact through any snow and any tur
   track = some_track(window, 3 * window)
   var tracker = Tracker.new(track), rng = random.new(seed)
   bent = rng.sample(span(0, track.length() - 1), track.correction_limit())
-  _ = read_route(edit tracker, span(0, window - 1), wrong: bent)
+  _ = drive(edit tracker, span(0, window - 1), wrong: bent)
 
   var at = window - 1, direction = Direction.forward
   for _ in 0..20 {
@@ -144,14 +141,14 @@ test "after a firm fix, the reckoned place is exact through any snow and any tur
     snow = try rng.choice([0.0, 0.3, 1.0])
     for plate in span(at, end)[1..].first_items(rng.below(2 * window)) {
       at = plate
-      _ = read_route(edit tracker, [at], wrong: bent, hidden: [at].filter(_ => rng.chance(snow)))
+      _ = drive(edit tracker, [at], wrong: bent, hidden: [at].filter(_ => rng.chance(snow)))
       expect tracker.reckoned_place() is some(now)
         and (now.position, now.direction) == (at, direction)
     }
 
     tracker.turn_back()
     direction = if direction is :forward { :backward } else { :forward }
-    _ = read_route(edit tracker, [at], wrong: bent, hidden: [at].filter(_ => rng.chance(snow)))
+    _ = drive(edit tracker, [at], wrong: bent, hidden: [at].filter(_ => rng.chance(snow)))
     expect tracker.reckoned_place() is some(now)
       and (now.position, now.direction) == (at, direction)
   }
@@ -174,7 +171,7 @@ test "whatever happens, the answers, the report and the reckoning are a plain tr
     for _ in 0..rng.below(try rng.choice([3, window, 2 * window])) {
       if not (-2 <= at < plates.size + 2) { break }
       mark = if plates.get(at) is some(is_long) and not rng.chance(snow) {
-        weather.mark(is_long != rng.chance(misreads))
+        mark_of(is_long != rng.chance(misreads))
       } else {
         Mark.hidden
       }

@@ -1,6 +1,7 @@
+import ./helpers/drives { drive, fix_at, span }
+import ./helpers/tracks { UsefulWindow, long_track }
 import ./plain
 import ./tracker { Tracker }
-import ./weather { UsefulWindow, long_track, read_route, span }
 
 fn pattern(track: Track) -> Text {
   List.filled_by(track.length(), at => if track.plate(at) is :long { "#" } else { "." }).join("")
@@ -125,10 +126,6 @@ fn sizes(track: Track) -> (Int, Int, Int) {
   (track.length(), track.distance, track.correction_limit())
 }
 
-fn firm_fix(position: Int, direction: Direction, misread: Int = 0, hidden: Int = 0) -> Answer {
-  :found(Fix { position, direction, misread, hidden, is_firm: true })
-}
-
 test "a lengthened track keeps the old plates, and locates the new ones" {
   short = long_track()
   long = short.lengthen(2000)
@@ -136,23 +133,24 @@ test "a lengthened track keeps the old plates, and locates the new ones" {
   expect pattern(long).starts_with(pattern(short))
 
   marks = span(11_936, 11_999).map(at => long.plate(at))
-  expect long.locate(marks) == firm_fix(11_999, :forward)
+  expect long.locate(marks) == fix_at(11_999, :forward)
   expect short.length() == 10_000 and short.locate(marks) == :unknown(:nothing_fits)
 }
 
 test "a tracker finds its place across the join" {
   track = long_track().lengthen(2000)
   var homeward = Tracker.new(track), outward = Tracker.new(track)
-  expect read_route(edit homeward, span(10_030, 9967)).last() == firm_fix(9967, :backward)
-  expect read_route(edit outward, span(9967, 10_030), span(9998, 10_000), [10_001, 10_002]).last()
-    == firm_fix(10_030, :forward, misread: 3, hidden: 2)
+  expect drive(edit homeward, span(10_030, 9967)).answers.last() == fix_at(9967, :backward)
+  expect drive(edit outward, span(9967, 10_030), span(9998, 10_000), [10_001, 10_002]).answers
+      .last()
+    == fix_at(10_030, :forward, misread: 3, hidden: 2)
 }
 
 test "a tracker on the old track goes on as it was" {
   var tracker = Tracker.new(long_track())
-  _ = read_route(edit tracker, span(9900, 9998))
+  _ = drive(edit tracker, span(9900, 9998))
   long = tracker.track.lengthen(2000)
-  expect tracker.read(long.plate(9999)) == firm_fix(9999, :forward)
+  expect tracker.read(long.plate(9999)) == fix_at(9999, :forward)
   expect tracker.read(long.plate(10_000)) == :unknown(:nothing_fits)
 }
 

@@ -1,28 +1,21 @@
 import random
+import ./helpers/drives { drive, fix_at, mark_of, span }
+import ./helpers/tracks { UsefulWindow, long_track, some_track, views_of }
 import ./plain
 import ./track { Fix, Plan }
-import ./weather { UsefulWindow, long_track, read_route, some_track, span, views_of }
 
 test "a vehicle is found after one window, and followed to the end" {
   track = Track.lay_out(Plan { length: 200, protection: 3 })
   var tracker = Tracker.new(track)
   for position in 20..200 {
     expect tracker.read(track.plate(position))
-      == if position < 83 {
-        :unknown(:too_few_marks)
-      } else {
-        :found(Fix { position, direction: :forward, misread: 0, hidden: 0, is_firm: true })
-      }
+      == if position < 83 { :unknown(:too_few_marks) } else { fix_at(position, :forward) }
   }
 
   tracker.restart()
   for position in reverse 0..199 {
     expect tracker.read(track.plate(position))
-      == if position > 135 {
-        :unknown(:too_few_marks)
-      } else {
-        :found(Fix { position, direction: :backward, misread: 0, hidden: 0, is_firm: true })
-      }
+      == if position > 135 { :unknown(:too_few_marks) } else { fix_at(position, :backward) }
   }
 }
 
@@ -42,8 +35,7 @@ test "a vehicle is lost in a drift, and found beyond it" {
   })
 
   expect answers[199] == :unknown(:several_fit)
-  expect answers[263]
-    == :found(Fix { position: 263, direction: :forward, misread: 0, hidden: 0, is_firm: true })
+  expect answers[263] == fix_at(263, :forward)
   for at in 63..400 {
     expect answers[at] is :found(fix) and fix.position == at
       or answers[at] == :unknown(:several_fit)
@@ -82,7 +74,7 @@ test "whatever happens, it answers as a look at every place would" (
       mark = if event is :drive_in_snow(_) and rng.chance(0.4) {
         Mark.hidden
       } else {
-        weather.mark(is_long)
+        mark_of(is_long)
       }
 
       marks.push(mark)
@@ -102,7 +94,7 @@ test "two vehicles on one track don't disturb each other" {
   var up = Tracker.new(track), down = Tracker.new(track)
   for step in 0..200 {
     is_long = (track.plate(step) is :long) != (step == 70)
-    going_up = up.read(weather.mark(is_long))
+    going_up = up.read(mark_of(is_long))
     going_down = down.read(track.plate(199 - step))
     if step < 63 { continue }
     expect going_up is :found(fix) and fix.position == step
@@ -116,56 +108,42 @@ fn reckoned(position: Int, direction: Direction, marks_since_fix: Int) -> Reckon
   Reckoning { position, direction, marks_since_fix }
 }
 
-// Reads these plates, and returns the answer and the reckoned place at each.
-fn reckon_route(
-  edit tracker: Tracker,
-  route: [Int],
-  wrong: [Int] = [],
-  hidden: [Int] = [],
-) -> Map<Int, (Answer, Reckoning?)> {
-  var by_plate = Map<Int, (Answer, Reckoning?)>()
-  for at in route {
-    answers = read_route(edit tracker, [at], wrong, hidden)
-    by_plate[at] = (answers[0], tracker.reckoned_place())
-  }
-
-  by_plate
-}
-
 test "the reckoned place carries a vehicle through a drift" {
   var tracker = Tracker.new(long_track())
-  run = reckon_route(edit tracker, span(1_900, 2_200), hidden: span(2_000, 2_099))
-  for at, (_, place) in run {
+  run = drive(edit tracker, span(1_900, 2_200), hidden: span(2_000, 2_099))
+  for at in run.route {
     count = if 2_010 <= at <= 2_152 { at - 2_009 } else { 0 }
-    expect place == if at < 1_963 { none } else { some(reckoned(at, :forward, count)) }
+    expect run.reckoned_at(at)
+      == if at < 1_963 { none } else { some(reckoned(at, :forward, count)) }
   }
 
-  expect run.get(2_099) == (:unknown(:several_fit), reckoned(2_099, :forward, 90))
+  expect run.answer_at(2_099) == :unknown(:several_fit)
+  expect run.reckoned_at(2_099) == reckoned(2_099, :forward, 90)
 }
 
 test "the reckoned place follows a turn in a drift" {
   var tracker = Tracker.new(long_track())
   drift = span(2_000, 2_099)
-  _ = read_route(edit tracker, span(1_900, 2_099), hidden: drift)
+  _ = drive(edit tracker, span(1_900, 2_099), hidden: drift)
   tracker.turn_back()
   expect tracker.reckoned_place() == reckoned(2_099, :backward, 90)
   tracker.turn_back()
   expect tracker.reckoned_place() == reckoned(2_099, :forward, 90)
   tracker.turn_back()
 
-  run = reckon_route(edit tracker, span(2_099, 1_900), hidden: drift)
-  expect run.get(2_000)?.1 == reckoned(2_000, :backward, 190)
-  expect run.get(1_947)?.1 == reckoned(1_947, :backward, 243)
-  expect run.get(1_946) is some((:found(fix), _)) and fix.is_firm and fix.position == 1_946
+  run = drive(edit tracker, span(2_099, 1_900), hidden: drift)
+  expect run.reckoned_at(2_000) == reckoned(2_000, :backward, 190)
+  expect run.reckoned_at(1_947) == reckoned(1_947, :backward, 243)
+  expect run.answer_at(1_946) is :found(fix) and fix.is_firm and fix.position == 1_946
 }
 
 test "a reckoned place that stops fitting is dropped, and a doubtful fix doesn't start one" {
   var tracker = Tracker.new(long_track())
-  run = reckon_route(edit tracker, span(100, 400), wrong: span(200, 205), hidden: span(206, 235))
-  expect run.get(204)?.1 == reckoned(204, :forward, 0)
-  for at in 205..=288 { expect run.get(at) is some((_, none)) }
-  expect run.get(240) is some((:found(fix), _)) and fix.position == 3_025 and not fix.is_firm
-  expect run.get(289)?.1 == reckoned(289, :forward, 0)
+  run = drive(edit tracker, span(100, 400), wrong: span(200, 205), hidden: span(206, 235))
+  expect run.reckoned_at(204) == reckoned(204, :forward, 0)
+  for at in 205..=288 { expect run.reckoned_at(at) is none }
+  expect run.answer_at(240) is :found(fix) and fix.position == 3_025 and not fix.is_firm
+  expect run.reckoned_at(289) == reckoned(289, :forward, 0)
   expect tracker.faulty_plates(passes: 1) == span(200, 204)
 }
 
@@ -174,7 +152,7 @@ test "the reckoned place is dropped when it would leave the track" {
   (route, direction) =
     each((span(9_900, 9_999), Direction.forward), (span(99, 0), Direction.backward))
 
-  _ = read_route(edit tracker, route, hidden: route.last_items(20))
+  _ = drive(edit tracker, route, hidden: route.last_items(20))
   expect tracker.reckoned_place() == reckoned(route[99], direction, 10)
   _ = tracker.read(:hidden)
   expect tracker.reckoned_place() is none
@@ -183,9 +161,9 @@ test "the reckoned place is dropped when it would leave the track" {
 test "in steady snow the reckoned place goes on, but judges no plate" {
   var tracker = Tracker.new(long_track())
   snow = span(1_000, 1_300).filter(at => at % 4 == 0)
-  run = reckon_route(edit tracker, span(900, 1_300), wrong: [1_155], hidden: snow)
-  for at, (answer, _) in run {
-    expect (answer is :found(fix) and fix.is_firm) == (963 <= at <= 1_039)
+  run = drive(edit tracker, span(900, 1_300), wrong: [1_155], hidden: snow)
+  for at in run.route {
+    expect (run.answer_at(at) is :found(fix) and fix.is_firm) == (963 <= at <= 1_039)
   }
 
   expect tracker.reckoned_place() == reckoned(1_300, :forward, 261)
@@ -195,19 +173,15 @@ test "in steady snow the reckoned place goes on, but judges no plate" {
 test "there's no reckoned place without a firm fix" {
   var tracker = Tracker.new(long_track())
   route = span(1_000, 1_300)
-  for _, (answer, place) in reckon_route(
-    edit tracker,
-    route,
-    hidden: route.filter(at => at % 4 == 0),
-  ) {
-    expect not (answer is :found(fix) and fix.is_firm) and place is none
-  }
+  run = drive(edit tracker, route, hidden: route.filter(at => at % 4 == 0))
+  expect not run.answers.any(answer => answer is :found(fix) and fix.is_firm)
+  expect run.reckonings.all(place => place is none)
 }
 
 // The marks can't show a slip at once, so README.md warns of these two.
 test "a missed plate gives firm fixes that are one plate short, and blames sound plates" {
   var tracker = Tracker.new(long_track())
-  _ = read_route(edit tracker, span(4_800, 5_000))
+  _ = drive(edit tracker, span(4_800, 5_000))
   for at in span(5_002, 5_199) {
     position = if at <= 5_008 { at - 1 } else { at }
     answer = tracker.read(tracker.track.plate(at))
@@ -225,7 +199,7 @@ test "a missed plate gives firm fixes that are one plate short, and blames sound
 
 test "an untold turn gives firm fixes that carry on forward, and blames sound plates" {
   var tracker = Tracker.new(long_track())
-  _ = read_route(edit tracker, span(4_800, 5_000))
+  _ = drive(edit tracker, span(4_800, 5_000))
   for step, at in span(5_000, 4_800) {
     (position, direction) = if step < 7 {
       (5_001 + step, Direction.forward)
