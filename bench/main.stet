@@ -1,6 +1,7 @@
 // Times a track and checks every answer. It takes a length and a protection.
 import railmarks { Answer, Mark, Plan, Track, Tracker }
 import random
+import ../helpers/marks { opposite }
 
 const lookup_count = 20_000
 const leg_count = 1_000
@@ -30,7 +31,7 @@ fn time_lookups(track: Track, edit rng: random.Rng) {
     first = rng.below(track.length() - window + 1)
     var marks = read_plates(track, first, window, 0.0, edit rng)
     for k in rng.sample(List.filled_by(window, k => k), track.correction_limit()) {
-      marks[k] = if marks[k] is :long { :short } else { :long }
+      marks[k] = opposite(marks[k])
     }
 
     if query % 2 == 1 { marks.reverse() }

@@ -1,6 +1,7 @@
 // Measures README.md's table of firm, wrong fixes, and prints its rows.
 import railmarks { Mark, Plan, Track }
 import random
+import ../helpers/marks { opposite }
 
 const reading_count = 1_000_000
 
@@ -26,13 +27,7 @@ fn count_firm_and_wrong(track: Track, misread: Int, hidden: Int) -> Int {
     first = rng.below(track.length() - window + 1)
     var marks = offsets.map(k => track.plate(first + k))
     for damaged, k in rng.sample(offsets, misread + hidden) {
-      marks[k] = if damaged >= misread {
-        :hidden
-      } else if marks[k] is :long {
-        :short
-      } else {
-        :long
-      }
+      marks[k] = if damaged < misread { opposite(marks[k]) } else { :hidden }
     }
 
     is_forward = rng.chance(0.5)

@@ -4,6 +4,7 @@
 // turn, and the best of many short runs counts, so other work can't decide the outcome.
 import railmarks { Direction, Mark, Plan, Register, Track, Tracker }
 import random
+import ../helpers/marks { opposite }
 
 const stretch = 5_000
 const rounds = 40
@@ -25,7 +26,7 @@ fn marks_at_the_limit(track: Track, first: Int, direction: Direction) -> List<Ma
   var marks = List.filled_by(stretch, k => track.plate(first + k))
   for k, edit mark in marks {
     if k % 64 >= track.correction_limit() { continue }
-    mark = if k % 2 == 0 { :hidden } else if mark is :long { :short } else { :long }
+    mark = if k % 2 == 0 { :hidden } else { opposite(mark) }
   }
 
   if direction is :backward { marks.reverse() }
@@ -95,7 +96,7 @@ fn snowy_window(track: Track, edit rng: random.Rng) -> List<Mark> {
   first = rng.below(track.length() - 63)
   var marks = List.filled_by(64, k => track.plate(first + k))
   for k in rng.sample(List.filled_by(64, k => k), rng.below(track.correction_limit() + 1)) {
-    marks[k] = if marks[k] is :long { :short } else { :long }
+    marks[k] = opposite(marks[k])
   }
 
   drift_count = rng.below(5)

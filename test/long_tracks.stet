@@ -1,6 +1,7 @@
 // Runs tracks that are too long for the ordinary tests through the built package.
-import railmarks { Direction, Fix, Mark, Plan, Track, Tracker, max_length }
+import railmarks { Direction, Fix, Plan, Track, Tracker, max_length }
 import random
+import ../helpers/marks { opposite }
 
 data Broken { rule: Text }
 
@@ -33,9 +34,7 @@ fn drive_at_the_limit(track: Track, direction: Direction) {
     if step % 100 == 0 { tracker.restart() }
     position = if direction is :forward { step } else { track.length() - 1 - step }
     var mark = track.plate(position)
-    if spots.has(step % 64) {
-      mark = if mark is :long { Mark.short } else { Mark.long }
-    }
+    if spots.has(step % 64) { mark = opposite(mark) }
 
     answer = tracker.read(mark)
     if step % 100 < 63 { continue }

@@ -1,7 +1,8 @@
 // Keeps the report of a long track in a file between runs, as README.md shows, and lengthens it.
 import io
 import json { Json }
-import railmarks { Counts, Mark, Plan, Track, Tracker }
+import railmarks { Counts, Plan, Track, Tracker }
+import ../helpers/marks { opposite }
 
 const length = 900_000
 
@@ -22,8 +23,8 @@ fn switch_on(track: Track, file: Path) -> Tracker {
 // The bent plates only read wrong on the way out.
 fn return_trip(edit tracker: Tracker) {
   for position in 0..length {
-    is_long = (tracker.track.plate(position) is :long) != (position % spacing == 0)
-    _ = tracker.read(if is_long { Mark.long } else { Mark.short })
+    plate = tracker.track.plate(position)
+    _ = tracker.read(if position % spacing == 0 { opposite(plate) } else { plate })
   }
 
   tracker.turn_back()

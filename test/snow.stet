@@ -2,6 +2,7 @@
 // index to have wide keys. The ordinary tests' keys are too narrow to hold many hidden marks.
 import railmarks { Answer, Direction, Fix, Mark, Plan, Track, Tracker }
 import random
+import ../helpers/marks { opposite }
 
 const window = 64
 
@@ -59,7 +60,7 @@ fn snowy_stretch(track: Track, snow: F64, misread: Int, edit rng: random.Rng) ->
   })
 
   for k in rng.sample(List.filled_by(count, k => k), misread) {
-    marks[k] = if track.plate(first + k) is :long { :short } else { :long }
+    marks[k] = opposite(track.plate(first + k))
   }
 
   if rng.chance(0.5) { marks.reverse() }
