@@ -3,7 +3,7 @@ import ./helpers/drives { fix_at, mark_of }
 import ./helpers/tracks { UsefulWindow, some_track, views_of }
 import ./plain
 import ./reading { Mark }
-import ./track { Fix, Plan, Track }
+import ./track { Plan, Track }
 
 // Reads the plates with exactly this many misread, and this many others hidden.
 fn damaged(plates: [Bool], misread: Int, hidden: Int, edit rng: random.Rng) -> List<Mark> {

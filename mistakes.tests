@@ -3,7 +3,7 @@ import ./helpers/drives { drive, fix_at, mark_of, span }
 import ./helpers/tracks { UsefulWindow, default_branch, long_track, own_register }
 import ./plain
 import ./register { Register }
-import ./track { Answer, Fix, Plan, Track }
+import ./track { Plan, Track }
 import ./tracker { Tracker }
 
 test "two lines from default plans mistake each other" {

@@ -140,10 +140,9 @@ test "a lengthened track keeps the old plates, and locates the new ones" {
 test "a tracker finds its place across the join" {
   track = long_track().lengthen(2000)
   var homeward = Tracker.new(track), outward = Tracker.new(track)
-  expect drive(edit homeward, span(10_030, 9967)).answers.last() == fix_at(9967, :backward)
-  expect drive(edit outward, span(9967, 10_030), span(9998, 10_000), [10_001, 10_002]).answers
-      .last()
-    == fix_at(10_030, :forward, misread: 3, hidden: 2)
+  expect drive(edit homeward, span(10_030, 9967)).answer_at(9967) == fix_at(9967, :backward)
+  run = drive(edit outward, span(9967, 10_030), wrong: span(9998, 10_000), hidden: [10_001, 10_002])
+  expect run.answer_at(10_030) == fix_at(10_030, :forward, misread: 3, hidden: 2)
 }
 
 test "a tracker on the old track goes on as it was" {

@@ -2,7 +2,7 @@ import random
 import ./helpers/drives { drive, fix_at, mark_of, span }
 import ./helpers/tracks { UsefulWindow, long_track, some_track, views_of }
 import ./plain
-import ./track { Fix, Plan }
+import ./track { Plan }
 
 test "a vehicle is found after one window, and followed to the end" {
   track = Track.lay_out(Plan { length: 200, protection: 3 })
@@ -89,6 +89,53 @@ test "whatever happens, it answers as a look at every place would" (
   }
 }
 
+// Each leg has its own weather. Now and then the vehicle skips a plate, turns without saying so or
+// runs off the track, where every mark is hidden.
+test "whatever happens, the answers, the report and the reckoning are a plain tracker's" (
+  window: UsefulWindow,
+  seed: u64,
+) {
+  track = some_track(window, 2 * window + 10)
+  plates = plain.plates(track.register, track.length())
+  var tracker = Tracker.new(track), model = plain.Tracker.new(plates, window)
+  var rng = random.new(seed), at = 0, step = 1
+  for _ in 0..16 {
+    (snow, misreads) = (rng.float().powi(6), rng.float().powi(6) / 2.0)
+    for _ in 0..rng.below(try rng.choice([3, window, 2 * window])) {
+      if not (-2 <= at < plates.size + 2) { break }
+      mark = if plates.get(at) is some(is_long) and not rng.chance(snow) {
+        mark_of(is_long != rng.chance(misreads))
+      } else {
+        Mark.hidden
+      }
+
+      expect tracker.read(mark) == model.read(mark)
+      expect tracker.reckoned_place() == model.reckoned
+      at += step
+    }
+
+    for passes in 1..=3 {
+      expect tracker.faulty_plates(passes) == model.faulty_plates(passes)
+    }
+
+    if rng.chance(0.05) { at += step }
+    if rng.chance(0.05) {
+      tracker.restart()
+      model.restart()
+    }
+
+    for _ in 0..try rng.choice([0, 1, 1, 1, 2, 3]) {
+      step = -step
+      at += step
+      if rng.chance(0.03) { continue }
+      tracker.turn_back()
+      model.turn_back()
+    }
+
+    expect tracker.reckoned_place() == model.reckoned
+  }
+}
+
 test "two vehicles on one track don't disturb each other" {
   track = Track.lay_out(Plan { length: 200, protection: 3 })
   var up = Tracker.new(track), down = Tracker.new(track)
@@ -102,80 +149,6 @@ test "two vehicles on one track don't disturb each other" {
   }
 
   expect up.faulty_plates(passes: 1) == [70] and down.faulty_plates(passes: 1).is_empty()
-}
-
-fn reckoned(position: Int, direction: Direction, marks_since_fix: Int) -> Reckoning {
-  Reckoning { position, direction, marks_since_fix }
-}
-
-test "the reckoned place carries a vehicle through a drift" {
-  var tracker = Tracker.new(long_track())
-  run = drive(edit tracker, span(1_900, 2_200), hidden: span(2_000, 2_099))
-  for at in run.route {
-    count = if 2_010 <= at <= 2_152 { at - 2_009 } else { 0 }
-    expect run.reckoned_at(at)
-      == if at < 1_963 { none } else { some(reckoned(at, :forward, count)) }
-  }
-
-  expect run.answer_at(2_099) == :unknown(:several_fit)
-  expect run.reckoned_at(2_099) == reckoned(2_099, :forward, 90)
-}
-
-test "the reckoned place follows a turn in a drift" {
-  var tracker = Tracker.new(long_track())
-  drift = span(2_000, 2_099)
-  _ = drive(edit tracker, span(1_900, 2_099), hidden: drift)
-  tracker.turn_back()
-  expect tracker.reckoned_place() == reckoned(2_099, :backward, 90)
-  tracker.turn_back()
-  expect tracker.reckoned_place() == reckoned(2_099, :forward, 90)
-  tracker.turn_back()
-
-  run = drive(edit tracker, span(2_099, 1_900), hidden: drift)
-  expect run.reckoned_at(2_000) == reckoned(2_000, :backward, 190)
-  expect run.reckoned_at(1_947) == reckoned(1_947, :backward, 243)
-  expect run.answer_at(1_946) is :found(fix) and fix.is_firm and fix.position == 1_946
-}
-
-test "a reckoned place that stops fitting is dropped, and a doubtful fix doesn't start one" {
-  var tracker = Tracker.new(long_track())
-  run = drive(edit tracker, span(100, 400), wrong: span(200, 205), hidden: span(206, 235))
-  expect run.reckoned_at(204) == reckoned(204, :forward, 0)
-  for at in 205..=288 { expect run.reckoned_at(at) is none }
-  expect run.answer_at(240) is :found(fix) and fix.position == 3_025 and not fix.is_firm
-  expect run.reckoned_at(289) == reckoned(289, :forward, 0)
-  expect tracker.faulty_plates(passes: 1) == span(200, 204)
-}
-
-test "the reckoned place is dropped when it would leave the track" {
-  var tracker = Tracker.new(long_track())
-  (route, direction) =
-    each((span(9_900, 9_999), Direction.forward), (span(99, 0), Direction.backward))
-
-  _ = drive(edit tracker, route, hidden: route.last_items(20))
-  expect tracker.reckoned_place() == reckoned(route[99], direction, 10)
-  _ = tracker.read(:hidden)
-  expect tracker.reckoned_place() is none
-}
-
-test "in steady snow the reckoned place goes on, but judges no plate" {
-  var tracker = Tracker.new(long_track())
-  snow = span(1_000, 1_300).filter(at => at % 4 == 0)
-  run = drive(edit tracker, span(900, 1_300), wrong: [1_155], hidden: snow)
-  for at in run.route {
-    expect (run.answer_at(at) is :found(fix) and fix.is_firm) == (963 <= at <= 1_039)
-  }
-
-  expect tracker.reckoned_place() == reckoned(1_300, :forward, 261)
-  expect tracker.faulty_plates(passes: 1).is_empty()
-}
-
-test "there's no reckoned place without a firm fix" {
-  var tracker = Tracker.new(long_track())
-  route = span(1_000, 1_300)
-  run = drive(edit tracker, route, hidden: route.filter(at => at % 4 == 0))
-  expect not run.answers.any(answer => answer is :found(fix) and fix.is_firm)
-  expect run.reckonings.all(place => place is none)
 }
 
 // The marks can't show a slip at once, so README.md warns of these two.

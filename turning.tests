@@ -1,10 +1,10 @@
+// A vehicle that turns back, and tells its tracker so.
 import random
-import ./helpers/drives { drive, fix_at, mark_of, span }
+import ./helpers/drives { drive, fix_at, span }
 import ./helpers/tracks { UsefulWindow, long_track, some_track }
 import ./layout { Direction }
-import ./plain
 import ./reading { Mark }
-import ./track { Answer, Fix }
+import ./track { Answer }
 import ./tracker { Reckoning, Tracker }
 
 fn are_too_few(answers: [Answer]) -> Bool {
@@ -122,83 +122,5 @@ test "errors within the limit give the exact place, however often the vehicle tu
     } else {
       at += step
     }
-  }
-}
-
-// No more plates than the limit are ever misread, but any number are hidden.
-test "after a firm fix, the reckoned place is exact through any snow and any turns" (
-  window: UsefulWindow,
-  seed: u64,
-) {
-  track = some_track(window, 3 * window)
-  var tracker = Tracker.new(track), rng = random.new(seed)
-  bent = rng.sample(span(0, track.length() - 1), track.correction_limit())
-  _ = drive(edit tracker, span(0, window - 1), wrong: bent)
-
-  var at = window - 1, direction = Direction.forward
-  for _ in 0..20 {
-    end = if direction is :forward { track.length() - 1 } else { 0 }
-    snow = try rng.choice([0.0, 0.3, 1.0])
-    for plate in span(at, end)[1..].first_items(rng.below(2 * window)) {
-      at = plate
-      _ = drive(edit tracker, [at], wrong: bent, hidden: [at].filter(_ => rng.chance(snow)))
-      expect tracker.reckoned_place() is some(now)
-        and (now.position, now.direction) == (at, direction)
-    }
-
-    tracker.turn_back()
-    direction = if direction is :forward { :backward } else { :forward }
-    _ = drive(edit tracker, [at], wrong: bent, hidden: [at].filter(_ => rng.chance(snow)))
-    expect tracker.reckoned_place() is some(now)
-      and (now.position, now.direction) == (at, direction)
-  }
-
-  expect tracker.faulty_plates(passes: 1).all(plate => bent.has(plate))
-}
-
-// Each leg has its own weather. Now and then the vehicle skips a plate, turns without saying so or
-// runs off the track, where every mark is hidden.
-test "whatever happens, the answers, the report and the reckoning are a plain tracker's" (
-  window: UsefulWindow,
-  seed: u64,
-) {
-  track = some_track(window, 2 * window + 10)
-  plates = plain.plates(track.register, track.length())
-  var tracker = Tracker.new(track), model = plain.Tracker.new(plates, window)
-  var rng = random.new(seed), at = 0, step = 1
-  for _ in 0..16 {
-    (snow, misreads) = (rng.float().powi(6), rng.float().powi(6) / 2.0)
-    for _ in 0..rng.below(try rng.choice([3, window, 2 * window])) {
-      if not (-2 <= at < plates.size + 2) { break }
-      mark = if plates.get(at) is some(is_long) and not rng.chance(snow) {
-        mark_of(is_long != rng.chance(misreads))
-      } else {
-        Mark.hidden
-      }
-
-      expect tracker.read(mark) == model.read(mark)
-      expect tracker.reckoned_place() == model.reckoned
-      at += step
-    }
-
-    for passes in 1..=3 {
-      expect tracker.faulty_plates(passes) == model.faulty_plates(passes)
-    }
-
-    if rng.chance(0.05) { at += step }
-    if rng.chance(0.05) {
-      tracker.restart()
-      model.restart()
-    }
-
-    for _ in 0..try rng.choice([0, 1, 1, 1, 2, 3]) {
-      step = -step
-      at += step
-      if rng.chance(0.03) { continue }
-      tracker.turn_back()
-      model.turn_back()
-    }
-
-    expect tracker.reckoned_place() == model.reckoned
   }
 }

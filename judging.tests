@@ -3,7 +3,7 @@ import ./helpers/drives { drive, fix_at, reports, span, span_going, trip }
 import ./helpers/tracks { UsefulWindow, long_track, some_track }
 import ./layout { Direction, Place }
 import ./plain { Verdict, passes_against }
-import ./track { Answer, Fix, Plan, Track }
+import ./track { Answer, Plan, Track }
 import ./tracker { Tracker }
 
 const length = 200
