@@ -339,8 +339,8 @@ Only tested:
 - That the report takes three passes by default.
 - Storing counts. test/saved_counts.stet takes them through a JSON file, as shown above.
 - Speed. test/cheap_tracking.stet checks that a tracked mark is far quicker than a search, with or
-  without turns, and a search far quicker than a scan. On tracks of about 1 to 5 million plates, it
-  also checks that drifts and deep snow never make a search slower than a scan, and that `mistakes`
+  without turns, and a search far quicker than a scan. On tracks of about 1 to 5 million plates, two
+  more scripts check that deep snow never makes a search slower than a scan, and that `mistakes`
   takes at most twice as long as the drive. Nothing checks the speed of laying out, lengthening,
   `counts` or `resume`.
 - How rare a firm, wrong fix is. Those figures are measured, and a test counts just the 2%.
