@@ -126,7 +126,7 @@ the reckoned place, and there's no fix until the window is full again.
 hidden marks, come to less than `track.distance`. Every fix within the correction limit is firm, and
 so are many in light snow.
 
-Treat any other fix as a hint. It's right if the misread plates are within the limit, but with one
+A fix that isn't firm is right if the misread plates are within the limit, but with one
 too many and about half of the window hidden, a third of readings can give another place, anywhere
 on the track.
 

@@ -93,7 +93,7 @@ test "a firm fix beyond the correction limit judges plates" {
   expect tracker.faulty_plates(passes: 1) == [1_030]
 }
 
-test "marks wait through a doubtful fix, and the next firm one judges them once" {
+test "marks wait through a fix that isn't firm, and the next firm one judges them once" {
   var tracker = Tracker.new(long_track())
   run = drive(edit tracker, span(1_000, 1_063), wrong: [1_030], hidden: span(1_000, 1_008))
   expect run.answer_at(1_063) == fix_at(1_063, :forward, misread: 1, hidden: 9, is_firm: false)
@@ -129,8 +129,8 @@ test "only a firm fix clears a plate" {
   expect tracker.faulty_plates() == [1_030]
 
   tracker.restart()
-  doubtful = drive(edit tracker, route, hidden: span(1_000, 1_010)).answers
-  expect doubtful.last() is some(:found(fix)) and not fix.is_firm
+  not_firm = drive(edit tracker, route, hidden: span(1_000, 1_010)).answers
+  expect not_firm.last() is some(:found(fix)) and not fix.is_firm
   expect tracker.faulty_plates() == [1_030]
 
   tracker.restart()
@@ -252,7 +252,7 @@ fn judged_place(track: Track, answers: [Answer], step: Int) -> Place? {
   none
 }
 
-// The damage ranges from none to well past the limit, so some fixes are doubtful and some are
+// The damage ranges from none to well past the limit, so some fixes aren't firm and some are
 // wrong.
 test "in any weather, the report counts just the marks that a firm fix had in its window" (
   window: UsefulWindow,

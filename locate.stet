@@ -2,11 +2,12 @@
 part of track
 
 // `position` is the plate that was read last. `misread` and `hidden` count marks in the window.
-// A fix is firm if twice `misread`, plus `hidden`, is less than the track's distance. Any other is
-// doubtful, since snow has left too little to check it by.
+// A fix is firm if twice `misread`, plus `hidden`, is less than the track's distance. Otherwise
+// snow has left too little to check it by.
 pub data Fix { position: Int, direction: Direction, misread: Int, hidden: Int, is_firm: Bool }
 
-// A place fits if the window's visible marks differ from it in no more than the correction limit.
+// Why there's no fix at all. A place fits if the window's visible marks differ from it in no more
+// than the correction limit.
 pub type Doubt = too_few_marks | nothing_fits | several_fit
 pub type Answer = found(Fix) | unknown(Doubt)
 

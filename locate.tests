@@ -43,7 +43,7 @@ test "every pair of errors is corrected on a track that allows two" {
   }
 }
 
-test "one more hidden mark makes a firm fix doubtful, at an odd distance or an even one" {
+test "one more hidden mark stops a fix from being firm, at an odd distance or an even one" {
   (length, distance, last, most_hidden) = each((10_000, 11, 1_063, 8), (1_000, 14, 563, 11))
   track = Track.lay_out(Plan { length, protection: 5 })
   expect track.distance == distance

@@ -37,7 +37,7 @@ test "the reckoned place follows a turn in a drift" {
   expect run.answer_at(1_946) is :found(fix) and fix.is_firm and fix.position == 1_946
 }
 
-test "a reckoned place that stops fitting is dropped, and a doubtful fix doesn't start one" {
+test "a reckoned place that stops fitting is dropped, and only a firm fix starts another" {
   var tracker = Tracker.new(long_track())
   run = drive(edit tracker, span(100, 400), wrong: span(200, 205), hidden: span(206, 235))
   expect run.reckoned_at(204) == reckoned(204, :forward, 0)

@@ -31,7 +31,7 @@ test "a plan gets the first standard register that will do" {
     == standard_registers[1]
 }
 
-test "a track is extended by naming its register" {
+test "a new track that names another's register begins with its plates" {
   short = Track.lay_out(Plan { length: 100, protection: 2, window: 32 })
   long = Track.lay_out(Plan { length: 3000, protection: 4, register: short.register })
   expect pattern(long).starts_with(pattern(short))

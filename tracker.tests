@@ -43,7 +43,7 @@ test "a vehicle is lost in a drift, and found beyond it" {
 }
 
 // The tracker is only told about `restart`.
-type Event = drive(u8) | drive_in_snow(u8) | misread | skip(u8) | turn_back | restart
+type Event = drive(u8) | drive_in_snow(u8) | misread | skip(u8) | untold_turn | restart
 
 test "whatever happens, it answers as a look at every place would" (
   window: UsefulWindow,
@@ -62,7 +62,7 @@ test "whatever happens, it answers as a look at every place would" (
       :drive(plates_passed) | :drive_in_snow(plates_passed) => count = plates_passed % 80
       :misread => count = 1
       :skip(plates_passed) => at += step * plates_passed
-      :turn_back => step = -step
+      :untold_turn => step = -step
       :restart => {
         tracker.restart()
         marks.clear()

@@ -100,7 +100,7 @@ fn main() {
   Console.print("\nPlates to inspect: {tracker.faulty_plates()}")
 
   _ = Track.lay_out(Plan { length: 50_000, protection: 5 }) catch refusal {
-    Console.print("An extension to 50000 plates is refused: {refusal}.")
+    Console.print("A plan for a new line of 50000 plates is refused: {refusal}.")
     return
   }
 }

@@ -7,6 +7,7 @@ test "the railcar is never misplaced, and finds just the bent plates" {
   expect code == 0 and printed.count(" exact, 0 wrong\n") == 2 * trips.size
   expect printed.contains("| 5937 exact")
   expect printed.contains("Plates to inspect: [1234, 4321]\n")
+  expect printed.contains("A plan for a new line of 50000 plates is refused")
   expect printed.contains("allows 28171 plates")
 }
 
