@@ -1,11 +1,7 @@
 import random
 import ./helpers/drives { drive, reports, span, trip }
 import ./helpers/tracks { UsefulWindow, default_branch, long_track, own_register, some_track }
-import ./layout { Direction }
-import ./register { Register }
-import ./streaks { PlateCount }
 import ./track { Plan, Track }
-import ./tracker { Tracker }
 
 // Builds the counts again from their numbers alone, as another run would.
 fn rebuilt(saved: Counts) -> Counts {

@@ -1,9 +1,8 @@
 // Claims about several calls. These functions are only here to be proved, and make the real calls.
 import ./layout { Direction, Place }
 import ./reading { Mark }
-import ./streaks { PlateCount }
 import ./track { Track, clean_marks_fit_lookalikes, lookalikes_go_both_ways }
-import ./tracker { Tracker }
+import ./tracker { PlateCount, Tracker }
 
 // Two lengthenings give the same track as one by their sum, or are refused just when it is. That
 // track is like any other, so the same goes for more steps.

@@ -3,12 +3,10 @@
 
 pub module
 
-import ./counts
 import ./layout
 import ./reading
 import ./register
 import ./row
-import ./streaks
 import ./track
 import ./tracker
 
@@ -24,10 +22,10 @@ pub type Direction = layout.Direction
 pub type Doubt = track.Doubt
 pub type Tracker = tracker.Tracker
 pub type Reckoning = tracker.Reckoning
-pub type Passes = streaks.Passes
-pub type Counts = counts.Counts
-pub type PlateCount = streaks.PlateCount
-pub type CountsRefusal = counts.CountsRefusal
+pub type Passes = tracker.Passes
+pub type Counts = tracker.Counts
+pub type PlateCount = tracker.PlateCount
+pub type CountsRefusal = tracker.CountsRefusal
 
 // These are for reading the claims, and for writing your own.
 pub type Place = layout.Place

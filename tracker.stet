@@ -1,9 +1,11 @@
 // Follows a vehicle mark by mark, and notes the plates that read wrong along the way.
+part counts
+part promises/counts
+
 import ./bits { has_mark }
-import ./counts { Counts, CountsRefusal }
 import ./layout { Direction, Place }
 import ./reading { Mark, Reading }
-import ./streaks { Passes, PlateCount, Streaks }
+import ./register { Register }
 import ./stretch { Stretch }
 import ./track {
   Answer, Fits, Track, bits_count_errors, certain_is_outcome, misreads_are_wrong_marks,
@@ -32,13 +34,13 @@ pub type Tracker {
   start: Int? = none,
   reckoned_start: Int? = none,
   marks_since_fix: Int = 0,
-  streaks: Streaks,
+  plate_counts: List<PlateCount>,
 }
   claim @reading.holds(@marks, @track.window())
   claim @in_window.behind + @in_window.ahead == min(@marks.size, @track.window())
   claim if @has_turned { @in_window.ahead > 0 } else { @in_window.behind > 0 or @marks.is_empty() }
   claim @unjudged.behind <= @in_window.behind and @unjudged.ahead <= @in_window.ahead
-  claim @streaks.by_position().size == @track.length()
+  claim @plate_counts.size == @track.length()
   claim if @start is some(start) {
     @track.row.has_window(start) and @marks.size >= @track.window()
   }
@@ -78,9 +80,6 @@ pub spec fn Tracker.expects(self, mark: Mark) -> Bool {
   last = @place() else return false
   @track.is_within_limit(@next_place(last).further(max(@ahead() - 1, 0)), @marks_after(mark))
 }
-
-// The passes that count against each plate, by position.
-pub spec fn Tracker.wrong_passes(self) -> [PlateCount] { @streaks.by_position() }
 
 // How many marks of the window have come since the last firm fix or restart.
 pub spec fn Tracker.unjudged_marks(self) -> Int { @unjudged.behind + @unjudged.ahead }
@@ -140,48 +139,7 @@ pub fn Tracker.new(take track: Track) -> Tracker {
   claim result.reckoned_place() is none and result.unjudged_marks() == 0
   claim every count in result.wrong_passes() { count.total() == 0 }
 
-  Tracker { streaks: Streaks.new(track.length()), track }
-}
-
-// Starts a tracker from another's counts, as that one would be after a restart. The track may have
-// been lengthened since.
-pub fn Tracker.resume(take track: Track, counts: Counts) -> Tracker fails CountsRefusal {
-  claim if succeeds { identical(result.track, track) and result.marks.is_empty() }
-  claim if succeeds {
-    result.reckoned_place() is none and result.unjudged_marks() == 0
-  }
-
-  claim if succeeds {
-    every position, count in result.wrong_passes() {
-      count == (counts.plates.get(position) else PlateCount {})
-    }
-  }
-
-  // Counts are refused just when they can't be this track's, and the reason is true.
-  claim succeeds
-    == (counts.register == track.register
-      and every position, _ in counts.plates { 0 <= position < track.length() })
-  claim (fails :other_register) == (counts.register != track.register)
-  claim if fails :off_track(position) {
-    counts.plates.has(position) and not (0 <= position < track.length())
-  }
-
-  claim never panics
-  claim terminates
-
-  if counts.register != track.register { fail :other_register }
-  var streaks = Streaks.new(track.length())
-  for position, count in counts.plates {
-    invariant every at, restored in streaks.by_position() {
-      restored
-        == if _rest.has(at) { PlateCount {} } else { counts.plates.get(at) else PlateCount {} }
-    }
-
-    if not (0 <= position < track.length()) { fail :off_track(position) }
-    streaks.restore(position, count)
-  }
-
-  Tracker { streaks, track }
+  Tracker { plate_counts: List.filled(track.length(), PlateCount {}), track }
 }
 
 // Takes the next plate's mark, and says where the vehicle is. On a run with no turns, that's the
@@ -204,7 +162,7 @@ pub fn Tracker.read(edit self, mark: Mark) -> Answer {
   // unless there are marks to catch up on.
   claim @place() == if result is :found(fix) { some(fix.place()) } else { none }
   claim if (old self).expects(mark) { Track.search never called }
-  claim Streaks.record.calls.size <= (old self).unjudged_marks() + 1
+  claim PlateCount.record.calls.size <= (old self).unjudged_marks() + 1
   claim never allocates
   claim never panics
   claim terminates
@@ -352,7 +310,7 @@ inline fn Tracker.carry_reckoning(edit self, start: Int) {
 inline fn Tracker.judge_plates(edit self, start: Int) {
   proved require @track.row.has_window(start) and @marks.size >= @track.window()
   spec front = (old @track).row.place_after(start)
-  claim identical(self, Tracker { ..old self, unjudged: Stretch {}, streaks: @streaks })
+  claim identical(self, Tracker { ..old self, unjudged: Stretch {}, plate_counts: @plate_counts })
   claim are_judged(
     @track,
     front,
@@ -367,8 +325,8 @@ inline fn Tracker.judge_plates(edit self, start: Int) {
   proof misreads_are_wrong_marks(@track, start, @reading, @marks)
   first = @in_window.behind - @unjudged.behind
   for mark in first..@in_window.behind + @unjudged.ahead {
-    invariant @streaks.by_position().size == @track.length()
-    invariant every position, count in @streaks.by_position() {
+    invariant @plate_counts.size == @track.length()
+    invariant every position, count in @plate_counts {
       k = (if front.direction is :forward { position } else { 2 * @track.length() - 1 - position })
         - start
       if first <= k < mark and not @track.is_hidden(@marks, k) {
@@ -388,8 +346,7 @@ inline fn Tracker.judge_plates(edit self, start: Int) {
     // A plate that's ahead of the vehicle was last crossed the other way.
     place = @track.row.place_at(start + mark)
     was_forward = (place.direction is :forward) == (mark < @in_window.behind)
-    @streaks.record(
-      place.position,
+    @plate_counts[place.position].record(
       if was_forward { :forward } else { :backward },
       (misreads & bit) != 0,
     )
@@ -451,39 +408,6 @@ pub fn Tracker.reckoned_place(self) -> Reckoning? {
     direction: place.direction,
     marks_since_fix: @marks_since_fix,
   }
-}
-
-// The positions, in order, of the plates that have this many passes against them, both ways
-// together. A wrong pass counts until its plate next reads right going the same way. A pass doesn't
-// count for a plate that was hidden, or wasn't in the window of any firm fix.
-pub fn Tracker.faulty_plates(self, passes: Passes = 3) -> List<Int> {
-  claim every position: Int {
-    result.has(position)
-      == (@wrong_passes().get(position) is some(count) and count.forward + count.backward >= passes)
-  }
-
-  claim every at in 1..result.size { result[at - 1] < result[at] }
-
-  @streaks.at_least(passes)
-}
-
-// The passes that count against each plate, for `resume`. Marks that are still waiting to be judged
-// aren't included.
-pub fn Tracker.counts(self) -> Counts {
-  claim result.register == @track.register
-  claim every position: Int {
-    result.plates.get(position)
-      == if @wrong_passes().get(position) is some(count) and count.total() > 0 {
-        some(count)
-      } else {
-        none
-      }
-  }
-
-  claim never panics
-  claim terminates
-
-  Counts { register: @track.register, plates: @streaks.blamed() }
 }
 
 // Forgets the reckoned place and the marks, even those still waiting to be judged, but not which
