@@ -1,6 +1,12 @@
 // Follows a vehicle mark by mark, and notes the plates that read wrong along the way.
 part counts
+part judging
+part reckoning
 part promises/counts
+part promises/following
+part promises/judging
+part promises/reckoning
+part proofs/reckoning
 
 import ./bits { has_mark }
 import ./layout { Direction, Place }
@@ -11,12 +17,6 @@ import ./track {
   Answer, Fits, Track, bits_count_errors, certain_is_outcome, misreads_are_wrong_marks,
   outcome_keeps_promises, window_has_two_marks, within_limit_is_certain,
 }
-
-// Where the vehicle is by counting plates from its last firm fix. `position` is the plate that was
-// read last, and `direction` the way that the vehicle is going now.
-pub data Reckoning { position: Int, direction: Direction, marks_since_fix: Int }
-
-pub spec fn Reckoning.place(self) -> Place { Place { position: @position, direction: @direction } }
 
 // `reading` has the window's marks, in the order of a vehicle that drove straight through it the
 // way that this one is going. So its last plate, the *front*, is ahead of one that has turned back.
@@ -48,89 +48,9 @@ pub type Tracker {
     @track.row.has_window(start) and @marks.size >= @track.window()
   }
 
-// How many plates of the window are ahead of the vehicle. It's 0 on a run with no turns.
-pub spec fn Tracker.ahead(self) -> Int { @in_window.ahead }
-
-// Whether the next mark is from the plate just read.
-pub spec fn Tracker.is_turning(self) -> Bool { @has_turned }
-
-// What `marks` will be after this one, which replaces any that its plate has in the window.
-pub spec fn Tracker.marks_after(self, mark: Mark) -> [Mark] {
-  at = @marks.size - @ahead()
-  if @ahead() == 0 { @marks + [mark] } else { @marks[..at] + [mark] + @marks[at + 1..] }
-}
-
-// The plate just read and the way that the vehicle is going, if the last mark gave a fix.
-pub spec fn Tracker.place(self) -> Place? { @place_in(try @start) }
-
 // The plate just read and the way that the vehicle is going, if the window starts here.
 inline fn Tracker.place_in(self, start: Int) -> Place {
   @track.row.place_at(start + @in_window.behind - Int(not @has_turned))
-}
-
-// Where the next mark will leave the vehicle, if it's at this place now.
-pub spec fn Tracker.next_place(self, place: Place) -> Place {
-  require 0 <= place.position < @track.length()
-
-  if @has_turned { place } else { place.next() }
-}
-
-// Whether the vehicle's place is known, and this mark leaves the next place along within the limit.
-pub spec fn Tracker.expects(self, mark: Mark) -> Bool {
-  last = @place() else return false
-  @track.is_within_limit(@next_place(last).further(max(@ahead() - 1, 0)), @marks_after(mark))
-}
-
-// How many marks of the window have come since the last firm fix or restart.
-pub spec fn Tracker.unjudged_marks(self) -> Int { @unjudged.behind + @unjudged.ahead }
-
-// Whether a mark of the window is one of those, where 0 is the furthest from the front.
-pub spec fn Tracker.is_waiting(self, k: Int) -> Bool {
-  -@unjudged.behind <= k - (@track.window() - @ahead()) < @unjudged.ahead
-}
-
-// Whether a mark of the window will be waiting once the next has come, if that gives no firm fix.
-pub spec fn Tracker.is_due(self, k: Int) -> Bool {
-  0 <= k
-    and if @ahead() == 0 {
-      k == @track.window() - 1 or @is_waiting(k + 1)
-    } else {
-      k == @track.window() - @ahead() or @is_waiting(k)
-    }
-}
-
-// The way that the vehicle was going when it read a mark of a window with this front. To have a
-// plate ahead of it, it must last have crossed that plate the other way.
-pub spec fn direction_read(track: Track, front: Place, ahead: Int, k: Int) -> Direction {
-  if k < track.window() - ahead { front.direction } else { front.turned().direction }
-}
-
-// Whether just the plates of the marks that were due were judged, by a window with this front. Each
-// mark counts for the direction in which it was read, and snow leaves a plate's count alone.
-pub spec fn are_judged(
-  track: Track,
-  front: Place,
-  ahead: Int,
-  marks: [Mark],
-  is_due: fn(Int) -> Bool,
-  before: [PlateCount],
-  after: [PlateCount],
-) -> Bool {
-  after.size == before.size and every position, count in after {
-    to_front = if front.direction is :forward {
-      front.position - position
-    } else {
-      position - front.position
-    }
-
-    k = track.window() - 1 - to_front
-    if is_due(k) and not track.is_hidden(marks, k) {
-      direction = direction_read(track, front, ahead, k)
-      count == before[position].after(direction, track.is_misread(front, marks, k))
-    } else {
-      count == before[position]
-    }
-  }
 }
 
 // Several trackers can be given the same track, and share its memory.
@@ -273,88 +193,6 @@ pub fn Tracker.read(edit self, mark: Mark) -> Answer {
   @track.answer(fits, @reading, @in_window.ahead)
 }
 
-// Moving a window along the trip is moving its place along the track, and neither can pass an end.
-proof fn carried_start_fits(tracker: Tracker, start: Int, reading: Reading, marks: [Mark]) {
-  require tracker.reckoned_start == start
-  require reading.holds(marks, tracker.track.window()), marks.size >= tracker.track.window()
-
-  spec next = start + Int(tracker.ahead() == 0)
-  spec front = tracker.next_place(tracker.place_in(start)).further(max(tracker.ahead() - 1, 0))
-  claim tracker.track.is_fit(next, reading) == tracker.track.fits(front, marks)
-
-  window_has_two_marks(tracker.track)
-  if tracker.track.row.has_window(next) {
-    prove front == tracker.track.row.place_after(next)
-    bits_count_errors(tracker.track, next, reading, marks)
-  }
-}
-
-inline fn Tracker.reckon_from(edit self, start: Int) {
-  proved require @track.row.has_window(start) and @marks.size >= @track.window()
-
-  @reckoned_start = start
-  @marks_since_fix = 0
-}
-
-// Moves the reckoned window to this start, or drops it if it doesn't fit there.
-inline fn Tracker.carry_reckoning(edit self, start: Int) {
-  proved require @marks.size >= @track.window()
-
-  @reckoned_start = if @track.is_fit(start, @reading) { some(start) } else { none }
-
-  // A vehicle can shunt in a drift for ever, though it would take centuries to fill this count.
-  @marks_since_fix = @marks_since_fix.saturating_add(1)
-}
-
-// A plate stays in the window for many marks, but is judged only once for each pass.
-inline fn Tracker.judge_plates(edit self, start: Int) {
-  proved require @track.row.has_window(start) and @marks.size >= @track.window()
-  spec front = (old @track).row.place_after(start)
-  claim identical(self, Tracker { ..old self, unjudged: Stretch {}, plate_counts: @plate_counts })
-  claim are_judged(
-    @track,
-    front,
-    @ahead(),
-    @marks,
-    k => (old self).is_waiting(k),
-    (old self).wrong_passes(),
-    @wrong_passes(),
-  )
-
-  misreads = @reading.misreads(@track.row.window_at(start))
-  proof misreads_are_wrong_marks(@track, start, @reading, @marks)
-  first = @in_window.behind - @unjudged.behind
-  for mark in first..@in_window.behind + @unjudged.ahead {
-    invariant @plate_counts.size == @track.length()
-    invariant every position, count in @plate_counts {
-      k = (if front.direction is :forward { position } else { 2 * @track.length() - 1 - position })
-        - start
-      if first <= k < mark and not @track.is_hidden(@marks, k) {
-        direction = direction_read(@track, front, @ahead(), k)
-        count == (old self).wrong_passes()[position]
-          .after(direction, @track.is_misread(front, @marks, k))
-      } else {
-        count == (old self).wrong_passes()[position]
-      }
-    }
-
-    bit = u64(1) << (63 - mark)
-    prove ((@reading.seen & bit) != 0) == has_mark(@reading.seen, mark)
-    prove ((misreads & bit) != 0) == has_mark(misreads, mark)
-    if (@reading.seen & bit) == 0 { continue }
-
-    // A plate that's ahead of the vehicle was last crossed the other way.
-    place = @track.row.place_at(start + mark)
-    was_forward = (place.direction is :forward) == (mark < @in_window.behind)
-    @plate_counts[place.position].record(
-      if was_forward { :forward } else { :backward },
-      (misreads & bit) != 0,
-    )
-  }
-
-  @unjudged = Stretch {}
-}
-
 // Tells the tracker that the vehicle has turned back, so that the next mark is from the plate just
 // read, crossed the other way. A second turn before that mark cancels this one.
 pub fn Tracker.turn_back(edit self) {
@@ -391,23 +229,6 @@ pub fn Tracker.turn_back(edit self) {
   @has_turned = not @has_turned
   if @start is some(start) { @start = @track.row.opposite(start) }
   if @reckoned_start is some(start) { @reckoned_start = @track.row.opposite(start) }
-}
-
-// Where the vehicle is by counting plates from its last firm fix, even when the answer is unknown.
-// There's none before a firm fix, or once it has left the track or stopped fitting the marks.
-pub fn Tracker.reckoned_place(self) -> Reckoning? {
-  claim if result is some(now) { 0 <= now.position < @track.length() }
-  claim Track.search never called
-  claim never allocates
-  claim never panics
-  claim terminates
-
-  place = @place_in(try @reckoned_start)
-  Reckoning {
-    position: place.position,
-    direction: place.direction,
-    marks_since_fix: @marks_since_fix,
-  }
 }
 
 // Forgets the reckoned place and the marks, even those still waiting to be judged, but not which
