@@ -14,27 +14,28 @@ pub fn Tracker.reckoned_place(self) -> Reckoning? {
   claim never panics
   claim terminates
 
-  place = @place_in(try @reckoned_start)
+  reckoned = try @reckoned
+  place = @place_in(reckoned.start)
   Reckoning {
     position: place.position,
     direction: place.direction,
-    marks_since_fix: @marks_since_fix,
+    marks_since_fix: reckoned.marks_since_fix,
   }
 }
 
-inline fn Tracker.reckon_from(edit self, start: Int) {
-  proved require @track.row.has_window(start) and @marks.size >= @track.window()
+// Where counting puts the start of the tracker's window. Every firm fix makes a new one.
+data ReckonedWindow { start: Int, marks_since_fix: Int = 0 }
 
-  @reckoned_start = start
-  @marks_since_fix = 0
-}
-
-// Moves the reckoned window to this start, or drops it if it doesn't fit there.
-inline fn Tracker.carry_reckoning(edit self, start: Int) {
-  proved require @marks.size >= @track.window()
-
-  @reckoned_start = if @track.is_fit(start, @reading) { some(start) } else { none }
+// The same after one more mark, which moved the window `step` plates on, or none if it doesn't fit
+// there.
+inline fn ReckonedWindow.carried(
+  self,
+  step: Int,
+  track: Track,
+  reading: Reading,
+) -> ReckonedWindow? {
+  if not track.is_fit(@start + step, reading) { return none }
 
   // A vehicle can shunt in a drift for ever, though it would take centuries to fill this count.
-  @marks_since_fix = @marks_since_fix.saturating_add(1)
+  ReckonedWindow { start: @start + step, marks_since_fix: @marks_since_fix.saturating_add(1) }
 }

@@ -21,7 +21,7 @@ import ./track {
 // `reading` has the window's marks, in the order of a vehicle that drove straight through it the
 // way that this one is going. So its last plate, the *front*, is ahead of one that has turned back.
 // `in_window` is the window's plates, and `unjudged` those whose marks are waiting for a firm fix.
-// `start` is where the window was last found, and `reckoned_start` where counting puts it.
+// `start` is where the window was last found, and `reckoned` where counting puts it.
 // If `has_turned`, the next plate is the one just read.
 // `marks` ends with the marks of `reading`, but is only for the claims, and takes no memory.
 pub type Tracker {
@@ -32,8 +32,7 @@ pub type Tracker {
   unjudged: Stretch = Stretch {},
   has_turned: Bool = false,
   start: Int? = none,
-  reckoned_start: Int? = none,
-  marks_since_fix: Int = 0,
+  reckoned: ReckonedWindow? = none,
   plate_counts: List<PlateCount>,
 }
   claim @reading.holds(@marks, @track.window())
@@ -44,8 +43,8 @@ pub type Tracker {
   claim if @start is some(start) {
     @track.row.has_window(start) and @marks.size >= @track.window()
   }
-  claim if @reckoned_start is some(start) {
-    @track.row.has_window(start) and @marks.size >= @track.window()
+  claim if @reckoned is some(reckoned) {
+    @track.row.has_window(reckoned.start) and @marks.size >= @track.window()
   }
 
 // The plate just read and the way that the vehicle is going, if the window starts here.
@@ -173,7 +172,7 @@ pub fn Tracker.read(edit self, mark: Mark) -> Answer {
       proof certain_is_outcome(@track, next, @reading)
       proof outcome_keeps_promises(@track, :only(next), @reading, @marks)
       @judge_plates(next)
-      @reckon_from(next)
+      @reckoned = ReckonedWindow { start: next }
       @start = next
       return @track.answer(:only(next), @reading, @in_window.ahead)
     }
@@ -184,10 +183,10 @@ pub fn Tracker.read(edit self, mark: Mark) -> Answer {
   @start = if fits is :only(start) { some(start) } else { none }
   if fits is :only(start) and @track.is_firm(start, @reading) {
     @judge_plates(start)
-    @reckon_from(start)
-  } else if @reckoned_start is some(last) {
-    proof carried_start_fits(old self, last, @reading, @marks)
-    @carry_reckoning(last + Int(is_new_plate))
+    @reckoned = ReckonedWindow { start }
+  } else if @reckoned is some(last) {
+    proof carried_start_fits(old self, last.start, @reading, @marks)
+    @reckoned = last.carried(Int(is_new_plate), @track, @reading)
   }
 
   @track.answer(fits, @reading, @in_window.ahead)
@@ -228,7 +227,7 @@ pub fn Tracker.turn_back(edit self) {
   @unjudged.turn_back()
   @has_turned = not @has_turned
   if @start is some(start) { @start = @track.row.opposite(start) }
-  if @reckoned_start is some(start) { @reckoned_start = @track.row.opposite(start) }
+  if edit @reckoned is some(reckoned) { reckoned.start = @track.row.opposite(reckoned.start) }
 }
 
 // Forgets the reckoned place and the marks, even those still waiting to be judged, but not which
@@ -244,6 +243,5 @@ pub fn Tracker.restart(edit self) {
   @in_window = Stretch {}
   @unjudged = Stretch {}
   @start = none
-  @reckoned_start = none
-  @marks_since_fix = 0
+  @reckoned = none
 }
