@@ -5,7 +5,8 @@ part of tracker
 inline fn Tracker.judge_plates(edit self, start: Int) {
   proved require @track.row.has_window(start) and @marks.size >= @track.window()
   spec front = (old @track).row.place_after(start)
-  claim identical(self, Tracker { ..old self, unjudged: Stretch {}, plate_counts: @plate_counts })
+  claim identical(self, Tracker { ..old self, journey: @journey, plate_counts: @plate_counts })
+  claim @journey == Journey { ..old @journey, unjudged: Stretch {} }
   claim are_judged(
     @track,
     front,
@@ -16,10 +17,10 @@ inline fn Tracker.judge_plates(edit self, start: Int) {
     @wrong_passes(),
   )
 
-  misreads = @reading.misreads(@track.row.window_at(start))
-  proof misreads_are_wrong_marks(@track, start, @reading, @marks)
-  first = @in_window.behind - @unjudged.behind
-  for index in first..@in_window.behind + @unjudged.ahead {
+  misreads = @journey.reading.misreads(@track.row.window_at(start))
+  proof misreads_are_wrong_marks(@track, start, @journey.reading, @marks)
+  first = @journey.in_window.behind - @journey.unjudged.behind
+  for index in first..@journey.in_window.behind + @journey.unjudged.ahead {
     invariant @plate_counts.size == @track.length()
     invariant every position, count in @plate_counts {
       k = (if front.direction is :forward { position } else { 2 * @track.length() - 1 - position })
@@ -34,18 +35,18 @@ inline fn Tracker.judge_plates(edit self, start: Int) {
     }
 
     bit = u64(1) << (63 - index)
-    prove ((@reading.seen & bit) != 0) == has_mark(@reading.seen, index)
+    prove ((@journey.reading.seen & bit) != 0) == has_mark(@journey.reading.seen, index)
     prove ((misreads & bit) != 0) == has_mark(misreads, index)
-    if (@reading.seen & bit) == 0 { continue }
+    if (@journey.reading.seen & bit) == 0 { continue }
 
     // A plate that's ahead of the vehicle was last crossed the other way.
     place = @track.row.place_at(start + index)
-    was_forward = (place.direction is :forward) == (index < @in_window.behind)
+    was_forward = (place.direction is :forward) == (index < @journey.in_window.behind)
     @plate_counts[place.position].record(
       if was_forward { :forward } else { :backward },
       (misreads & bit) != 0,
     )
   }
 
-  @unjudged = Stretch {}
+  @journey.unjudged = Stretch {}
 }

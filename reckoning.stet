@@ -14,7 +14,7 @@ pub fn Tracker.reckoned_place(self) -> Reckoning? {
   claim never panics
   claim terminates
 
-  reckoned = try @reckoned
+  reckoned = try @journey.reckoned
   place = @place_in(reckoned.start)
   Reckoning {
     position: place.position,

@@ -1,5 +1,6 @@
 // Follows a vehicle mark by mark, and notes the plates that read wrong along the way.
 part counts
+part journey
 part judging
 part reckoning
 part promises/counts
@@ -12,44 +13,41 @@ import ./bits { has_mark }
 import ./layout { Direction, Place }
 import ./reading { Mark, Reading }
 import ./register { Register }
+import ./row { Window }
 import ./stretch { Stretch }
 import ./track {
   Answer, Fits, Track, bits_count_errors, certain_is_outcome, misreads_are_wrong_marks,
   outcome_keeps_promises, window_has_two_marks, within_limit_is_certain,
 }
 
-// `reading` has the window's marks, in the order of a vehicle that drove straight through it the
-// way that this one is going. So its last plate, the *front*, is ahead of one that has turned back.
-// `in_window` is the window's plates, and `unjudged` those whose marks are waiting for a firm fix.
-// `start` is where the window was last found, and `reckoned` where counting puts it.
-// If `has_turned`, the next plate is the one just read.
-// `marks` ends with the marks of `reading`, but is only for the claims, and takes no memory.
+// `marks` ends with the marks of the journey's window. It's only for the claims, and takes no
+// memory.
 pub type Tracker {
   pub readonly track: Track,
   pub readonly marks: ProofOnly<List<Mark>> = proof_only([]),
-  reading: Reading = Reading {},
-  in_window: Stretch = Stretch {},
-  unjudged: Stretch = Stretch {},
-  has_turned: Bool = false,
-  start: Int? = none,
-  reckoned: ReckonedWindow? = none,
+  journey: Journey = Journey {},
   plate_counts: List<PlateCount>,
 }
-  claim @reading.holds(@marks, @track.window())
-  claim @in_window.behind + @in_window.ahead == min(@marks.size, @track.window())
-  claim if @has_turned { @in_window.ahead > 0 } else { @in_window.behind > 0 or @marks.is_empty() }
-  claim @unjudged.behind <= @in_window.behind and @unjudged.ahead <= @in_window.ahead
+  claim @journey.reading.holds(@marks, @track.window())
+  claim @journey.in_window.behind + @journey.in_window.ahead == min(@marks.size, @track.window())
+  claim if @journey.has_turned {
+    @journey.in_window.ahead > 0
+  } else {
+    @journey.in_window.behind > 0 or @marks.is_empty()
+  }
+  claim @journey.unjudged.behind <= @journey.in_window.behind
+    and @journey.unjudged.ahead <= @journey.in_window.ahead
   claim @plate_counts.size == @track.length()
-  claim if @start is some(start) {
+  claim if @journey.start is some(start) {
     @track.row.has_window(start) and @marks.size >= @track.window()
   }
-  claim if @reckoned is some(reckoned) {
+  claim if @journey.reckoned is some(reckoned) {
     @track.row.has_window(reckoned.start) and @marks.size >= @track.window()
   }
 
 // The plate just read and the way that the vehicle is going, if the window starts here.
 inline fn Tracker.place_in(self, start: Int) -> Place {
-  @track.row.place_at(start + @in_window.behind - Int(not @has_turned))
+  @track.row.place_at(start + @journey.in_window.behind - Int(not @journey.has_turned))
 }
 
 // Several trackers can be given the same track, and share its memory.
@@ -146,50 +144,40 @@ pub fn Tracker.read(edit self, mark: Mark) -> Answer {
   }
 
   window = @track.window()
-  is_new_plate = @in_window.ahead == 0
+  is_new_plate = @journey.in_window.ahead == 0
   @marks = proof_only((old self).marks_after(mark))
-  if is_new_plate {
-    @reading.push(mark, window)
-    @in_window.grow(window)
-    @unjudged.grow(window)
-  } else {
-    @reading.replace(window - @in_window.ahead, mark, window)
-    @in_window.cross()
-    @unjudged.cross()
-  }
-
-  @has_turned = false
-  if @in_window.size() < window { return :unknown(:too_few_marks) }
+  @journey.add_mark(mark, window)
+  if @journey.in_window.size() < window { return :unknown(:too_few_marks) }
 
   // A place that's certain is always firm, so following the vehicle needn't test for that.
-  if @start is some(last) {
+  if @journey.start is some(last) {
     next = last + Int(is_new_plate)
     proof if (old self).expects(mark) {
-      within_limit_is_certain(@track, @track.row.place_after(next), @reading, @marks)
+      within_limit_is_certain(@track, @track.row.place_after(next), @journey.reading, @marks)
     }
 
-    if @track.is_certain(next, @reading) {
-      proof certain_is_outcome(@track, next, @reading)
-      proof outcome_keeps_promises(@track, :only(next), @reading, @marks)
+    if @track.is_certain(next, @journey.reading) {
+      proof certain_is_outcome(@track, next, @journey.reading)
+      proof outcome_keeps_promises(@track, :only(next), @journey.reading, @marks)
       @judge_plates(next)
-      @reckoned = ReckonedWindow { start: next }
-      @start = next
-      return @track.answer(:only(next), @reading, @in_window.ahead)
+      @journey.reckoned = ReckonedWindow { start: next }
+      @journey.start = next
+      return @track.answer(:only(next), @journey.reading, @journey.in_window.ahead)
     }
   }
 
-  fits = @track.search(@reading)
-  proof outcome_keeps_promises(@track, fits, @reading, @marks)
-  @start = if fits is :only(start) { some(start) } else { none }
-  if fits is :only(start) and @track.is_firm(start, @reading) {
+  fits = @track.search(@journey.reading)
+  proof outcome_keeps_promises(@track, fits, @journey.reading, @marks)
+  @journey.start = if fits is :only(start) { some(start) } else { none }
+  if fits is :only(start) and @track.is_firm(start, @journey.reading) {
     @judge_plates(start)
-    @reckoned = ReckonedWindow { start }
-  } else if @reckoned is some(last) {
-    proof carried_start_fits(old self, last.start, @reading, @marks)
-    @reckoned = last.carried(Int(is_new_plate), @track, @reading)
+    @journey.reckoned = ReckonedWindow { start }
+  } else if @journey.reckoned is some(last) {
+    proof carried_start_fits(old self, last.start, @journey.reading, @marks)
+    @journey.reckoned = last.carried(Int(is_new_plate), @track, @journey.reading)
   }
 
-  @track.answer(fits, @reading, @in_window.ahead)
+  @track.answer(fits, @journey.reading, @journey.in_window.ahead)
 }
 
 // Tells the tracker that the vehicle has turned back, so that the next mark is from the plate just
@@ -220,14 +208,9 @@ pub fn Tracker.turn_back(edit self) {
     @is_waiting(k) == (old self).is_waiting(2 * @track.window() - size - 1 - k)
   }
 
-  if @in_window.size() == 0 { return }
+  if @journey.in_window.size() == 0 { return }
   @marks = proof_only(@marks[@marks.size - size..].reversed())
-  @reading.reverse(@in_window.size(), @track.window())
-  @in_window.turn_back()
-  @unjudged.turn_back()
-  @has_turned = not @has_turned
-  if @start is some(start) { @start = @track.row.opposite(start) }
-  if edit @reckoned is some(reckoned) { reckoned.start = @track.row.opposite(reckoned.start) }
+  @journey.turn_back(@track)
 }
 
 // Forgets the reckoned place and the marks, even those still waiting to be judged, but not which
@@ -238,10 +221,5 @@ pub fn Tracker.restart(edit self) {
   claim @wrong_passes() == (old self).wrong_passes() and @unjudged_marks() == 0
 
   @marks = proof_only([])
-  @reading = Reading {}
-  @has_turned = false
-  @in_window = Stretch {}
-  @unjudged = Stretch {}
-  @start = none
-  @reckoned = none
+  @journey = Journey {}
 }

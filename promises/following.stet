@@ -2,10 +2,10 @@
 part of tracker
 
 // How many plates of the window are ahead of the vehicle. It's 0 on a run with no turns.
-pub spec fn Tracker.ahead(self) -> Int { @in_window.ahead }
+pub spec fn Tracker.ahead(self) -> Int { @journey.in_window.ahead }
 
 // Whether the next mark is from the plate just read.
-pub spec fn Tracker.is_turning(self) -> Bool { @has_turned }
+pub spec fn Tracker.is_turning(self) -> Bool { @journey.has_turned }
 
 // What `marks` will be after this one, which replaces any that its plate has in the window.
 pub spec fn Tracker.marks_after(self, mark: Mark) -> [Mark] {
@@ -14,13 +14,13 @@ pub spec fn Tracker.marks_after(self, mark: Mark) -> [Mark] {
 }
 
 // The plate just read and the way that the vehicle is going, if the last mark gave a fix.
-pub spec fn Tracker.place(self) -> Place? { @place_in(try @start) }
+pub spec fn Tracker.place(self) -> Place? { @place_in(try @journey.start) }
 
 // Where the next mark will leave the vehicle, if it's at this place now.
 pub spec fn Tracker.next_place(self, place: Place) -> Place {
   require 0 <= place.position < @track.length()
 
-  if @has_turned { place } else { place.next() }
+  if @journey.has_turned { place } else { place.next() }
 }
 
 // Whether the vehicle's place is known, and this mark leaves the next place along within the limit.

@@ -2,11 +2,13 @@
 part of tracker
 
 // How many marks of the window have come since the last firm fix or restart.
-pub spec fn Tracker.unjudged_marks(self) -> Int { @unjudged.behind + @unjudged.ahead }
+pub spec fn Tracker.unjudged_marks(self) -> Int {
+  @journey.unjudged.behind + @journey.unjudged.ahead
+}
 
 // Whether a mark of the window is one of those, where 0 is the furthest from the front.
 pub spec fn Tracker.is_waiting(self, k: Int) -> Bool {
-  -@unjudged.behind <= k - (@track.window() - @ahead()) < @unjudged.ahead
+  -@journey.unjudged.behind <= k - (@track.window() - @ahead()) < @journey.unjudged.ahead
 }
 
 // Whether a mark of the window will be waiting once the next has come, if that gives no firm fix.

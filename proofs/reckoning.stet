@@ -3,7 +3,7 @@ part of tracker
 
 // Moving a window along the trip is moving its place along the track, and neither can pass an end.
 proof fn carried_start_fits(tracker: Tracker, start: Int, reading: Reading, marks: [Mark]) {
-  require tracker.reckoned?.start == start
+  require tracker.journey.reckoned?.start == start
   require reading.holds(marks, tracker.track.window()), marks.size >= tracker.track.window()
 
   spec next = start + Int(tracker.ahead() == 0)
