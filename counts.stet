@@ -20,8 +20,10 @@ pub fn PlateCount.total(self) -> Int { Int(@forward) + @backward }
 inline fn PlateCount.record(edit self, direction: Direction, is_wrong: Bool) {
   claim self == (old self).after(direction, is_wrong)
 
-  edit passes = if direction is :forward { @forward } else { @backward }
-  passes = if is_wrong { passes.saturating_add(1) } else { 0 }
+  match direction {
+    :forward => @forward = if is_wrong { @forward.saturating_add(1) } else { 0 }
+    :backward => @backward = if is_wrong { @backward.saturating_add(1) } else { 0 }
+  }
 }
 
 // The positions, in order, of the plates that have this many passes against them, both ways

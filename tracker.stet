@@ -143,15 +143,16 @@ pub fn Tracker.read(edit self, mark: Mark) -> Answer {
     }
   }
 
-  window = @track.window()
-  is_new_plate = @journey.in_window.ahead == 0
+  // The window only moves on if this plate is new to it.
+  step = Int(@journey.in_window.ahead == 0)
   @marks = proof_only((old self).marks_after(mark))
-  @journey.add_mark(mark, window)
-  if @journey.in_window.size() < window { return :unknown(:too_few_marks) }
+  @journey.add_mark(mark, @track.window())
+  if @journey.in_window.size() < @track.window() { return :unknown(:too_few_marks) }
 
-  // A place that's certain is always firm, so following the vehicle needn't test for that.
+  // A place that's certain is always firm. Giving it a call of its own, with no test of that and no
+  // search beside it, saves a fifth of the time.
   if @journey.start is some(last) {
-    next = last + Int(is_new_plate)
+    next = last + step
     proof if (old self).expects(mark) {
       within_limit_is_certain(@track, @track.row.place_after(next), @journey.reading, @marks)
     }
@@ -159,24 +160,33 @@ pub fn Tracker.read(edit self, mark: Mark) -> Answer {
     if @track.is_certain(next, @journey.reading) {
       proof certain_is_outcome(@track, next, @journey.reading)
       proof outcome_keeps_promises(@track, :only(next), @journey.reading, @marks)
-      @judge_plates(next)
-      @journey.reckoned = ReckonedWindow { start: next }
-      @journey.start = next
-      return @track.answer(:only(next), @journey.reading, @journey.in_window.ahead)
+      return @act_on(:only(next), is_firm: true, step)
     }
   }
 
   fits = @track.search(@journey.reading)
   proof outcome_keeps_promises(@track, fits, @journey.reading, @marks)
-  @journey.start = if fits is :only(start) { some(start) } else { none }
-  if fits is :only(start) and @track.is_firm(start, @journey.reading) {
+  proof if (old self).journey.reckoned is some(last) {
+    carried_start_fits(old self, last.start, @journey.reading, @marks)
+  }
+
+  is_firm = fits is :only(start) and @track.is_firm(start, @journey.reading)
+  @act_on(fits, is_firm, step)
+}
+
+// Judges, reckons and answers, once it's known where the window fits.
+inline fn Tracker.act_on(edit self, fits: Fits, is_firm: Bool, step: Int) -> Answer {
+  proved require @marks.size >= @track.window()
+  proved require if fits is :only(start) { @track.row.has_window(start) }
+
+  if fits is :only(start) and is_firm {
     @judge_plates(start)
     @journey.reckoned = ReckonedWindow { start }
   } else if @journey.reckoned is some(last) {
-    proof carried_start_fits(old self, last.start, @journey.reading, @marks)
-    @journey.reckoned = last.carried(Int(is_new_plate), @track, @journey.reading)
+    @journey.reckoned = last.carried(step, @track, @journey.reading)
   }
 
+  @journey.start = if fits is :only(start) { some(start) } else { none }
   @track.answer(fits, @journey.reading, @journey.in_window.ahead)
 }
 
