@@ -84,64 +84,11 @@ pub fn Tracker.read(edit self, mark: Mark) -> Answer {
   claim never panics
   claim terminates
 
-  // Each mark is judged once, by the first firm fix that has it in its window.
-  claim if at_front is :found(fix) and fix.is_firm {
-    @unjudged_marks() == 0
-      and are_judged(
-        @track,
-        fix.place(),
-        ahead,
-        @marks,
-        k => (old self).is_due(k),
-        (old self).wrong_passes(),
-        @wrong_passes(),
-      )
-  } else {
-    @wrong_passes() == (old self).wrong_passes()
-      and @unjudged_marks() <= (old self).unjudged_marks() + 1
-      and every k: Int { @is_waiting(k) == (old self).is_due(k) }
-  }
-
-  // No plate is blamed or cleared on a guess: not while the snow could hide all that tells two
-  // places apart, nor, if the misread marks are within the limit, one that wasn't just passed.
-  claim if @track.hidden_in(@marks) >= @track.distance {
-    @wrong_passes() == (old self).wrong_passes()
-  }
-
-  claim every truth: Place {
-    if @track.fits(truth, @marks) {
-      every position, count in @wrong_passes() {
-        count == (old self).wrong_passes()[position]
-          or @track.layout().is_in_window(truth, position)
-      }
-    }
-  }
-
-  // A firm fix sets the reckoned place. Any other mark carries it along for as long as it fits,
-  // which it can't off the track.
-  claim if result is :found(fix) and fix.is_firm {
-    @reckoned_place()
-      == Reckoning { position: fix.position, direction: fix.direction, marks_since_fix: 0 }
-  } else if (old self).reckoned_place() is some(last)
-      and @track.fits((old self).next_place(last.place()).further(ahead), @marks) {
-    @reckoned_place() is some(now)
-      and now.place() == (old self).next_place(last.place())
-      and now.marks_since_fix == min(last.marks_since_fix + 1, Int.max_value())
-  } else {
-    @reckoned_place() is none
-  }
-
-  // If the vehicle's place was reckoned rightly, or the fix is firm, no snow can lose it or move it
-  // while the misread marks are within the limit.
-  claim every truth: Place {
-    if 0 <= truth.position < @track.length() and @track.fits(truth.further(ahead), @marks) {
-      was_right =
-        (old self).reckoned_place() is some(last) and (old self).next_place(last.place()) == truth
-      if was_right or result is :found(fix) and fix.is_firm {
-        @reckoned_place() is some(now) and now.place() == truth
-      }
-    }
-  }
+  // promises/judging.stet and promises/reckoning.stet spell these out.
+  claim @judged_each_mark_once(old self, at_front)
+  claim @judged_nothing_on_a_guess(old self)
+  claim @set_or_carried_reckoning(old self, result)
+  claim @kept_reckoning_true(old self, result)
 
   // The window only moves on if this plate is new to it.
   step = Int(@journey.in_window.ahead == 0)

@@ -54,3 +54,41 @@ pub spec fn are_judged(
     }
   }
 }
+
+// Each mark is judged once, by the first firm fix that has it in its window. `before` is this
+// tracker before its last mark, and `at_front` is that mark's answer, moved to the window's front.
+pub spec fn Tracker.judged_each_mark_once(self, before: Tracker, at_front: Answer) -> Bool {
+  require identical(@track, before.track)
+
+  if at_front is :found(fix) and fix.is_firm {
+    @unjudged_marks() == 0
+      and are_judged(
+        @track,
+        fix.place(),
+        @ahead(),
+        @marks,
+        k => before.is_due(k),
+        before.wrong_passes(),
+        @wrong_passes(),
+      )
+  } else {
+    @wrong_passes() == before.wrong_passes()
+      and @unjudged_marks() <= before.unjudged_marks() + 1
+      and every k: Int { @is_waiting(k) == before.is_due(k) }
+  }
+}
+
+// No plate is blamed or cleared on a guess: not while the snow could hide all that tells two places
+// apart, nor, if the misread marks are within the limit, one that wasn't just passed.
+pub spec fn Tracker.judged_nothing_on_a_guess(self, before: Tracker) -> Bool {
+  require identical(@track, before.track)
+
+  (@track.hidden_in(@marks) < @track.distance or @wrong_passes() == before.wrong_passes())
+    and every truth: Place {
+      if @track.fits(truth, @marks) {
+        every position, count in @wrong_passes() {
+          count == before.wrong_passes()[position] or @track.layout().is_in_window(truth, position)
+        }
+      }
+    }
+}
