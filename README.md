@@ -248,7 +248,7 @@ the same took 80 s to lay out 2 million plates.
 
 ## What's proved and what's tested
 
-The claims are in layout.stet, promises.stet and proved.stet, and beside the functions that they
+The claims are in layout.stet, promises/ and proved.stet, and beside the functions that they
 describe. They hold for every plan and every sequence of marks and turns. Below, *the limit* is the
 correction limit, and a place *fits* if its plates differ from the window's visible marks in no more
 than the limit.

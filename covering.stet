@@ -8,7 +8,7 @@
 // and the mask of the marks that aren't orthogonal to that vector leaves out every difference.
 part proofs/covering
 
-import ./bits { has_mark }
+import ./proofs/bits { has_mark }
 import ./row { Window }
 
 // A group takes 2^rank - 1 masks, which beyond this rank never costs less than more groups do.

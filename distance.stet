@@ -5,7 +5,7 @@ part proofs/distance
 import ./covering
 import ./layout { Place }
 import ./row { Row, gap_counts_differences, gap_is_at_most_a_window, place_has_start }
-import ./slots { are_placed, first_slot, is_bucket, tally, tally_below }
+import ./proofs/slots { are_placed, first_slot, is_bucket, tally, tally_below }
 
 // `too_close` holds the most plates that could be kept, from the start of the row, without two
 // windows being too close. It's less than a window if even the first is too close to its reverse.

@@ -209,13 +209,3 @@ internal inline fn Track.answer(self, fits: Fits, reading: Reading, ahead: Size 
     }
   }
 }
-
-// A fix is on the track, has a whole window of plates behind it, and is within the limit.
-pub spec fn Track.is_plausible(self, answer: Answer) -> Bool {
-  if answer is :found(fix) {
-    behind = if fix.direction is :forward { fix.position + 1 } else { @length() - fix.position }
-    0 <= fix.position < @length() and behind >= @window() and fix.misread <= @correction_limit()
-  } else {
-    true
-  }
-}

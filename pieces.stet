@@ -7,7 +7,7 @@ part proofs/pieces
 
 import ./reading { Reading }
 import ./row { Row }
-import ./slots { are_placed, first_slot, slot, tally }
+import ./proofs/slots { are_placed, first_slot, slot, tally }
 
 internal type KeyBits = Int where 1 <= it <= 31
 

@@ -1,5 +1,5 @@
 // What a vehicle's sensor sees.
-import ./bits { has_mark, is_within }
+import ./proofs/bits { has_mark, is_within }
 import ./row { Window }
 
 // A plate is long or short. It's hidden if the vehicle passed it but couldn't tell which.

@@ -6,7 +6,7 @@
 //
 // Throughout the package, a window is a u64 whose top bit is the mark that was read first. A long
 // plate is a 1, and the bits below the window are 0.
-import ./bits { bits_count_marks, has_mark, is_within }
+import ./proofs/bits { bits_count_marks, has_mark, is_within }
 import ./layout { Layout, Place }
 import ./register { Register }
 

@@ -1,14 +1,16 @@
 // Lays out a track or lengthens one, or refuses to.
-part certainty
 part locate
 part mistakes
-part promises
+part promises/answers
 part proofs/answers
+part proofs/certainty
 part proofs/lookalikes
 part proofs/plans
 part proofs/search
 
-import ./bits { bits_count_marks, disjoint_counts, has_mark, is_within, same_marks_are_equal }
+import ./proofs/bits {
+  bits_count_marks, disjoint_counts, has_mark, is_within, same_marks_are_equal,
+}
 import ./distance
 import ./layout { Direction, Layout, Place, less_stays_apart }
 import ./pieces { Index, Probe, cutting_a_piece, is_piece }

@@ -9,7 +9,7 @@ part promises/judging
 part promises/reckoning
 part proofs/reckoning
 
-import ./bits { has_mark }
+import ./proofs/bits { has_mark }
 import ./layout { Direction, Place }
 import ./reading { Mark, Reading }
 import ./register { Register }

@@ -1,14 +1,14 @@
 // Words and lemmas for proofs about marks that are packed in a u64, with the first in the top bit.
 
-internal spec fn has_mark(bits: u64, k: Int) -> Bool { has_bit(bits, 63 - k) }
+pub spec fn has_mark(bits: u64, k: Int) -> Bool { has_bit(bits, 63 - k) }
 
 // Whether all the bits that are set are among the first `count`.
-internal spec fn is_within(bits: u64, count: Int) -> Bool {
+pub spec fn is_within(bits: u64, count: Int) -> Bool {
   count >= 64 or count >= 0 and (bits <<% count) == 0
 }
 
 // Counting a word's bits is counting the marks that pass a test, if it has a bit for just those.
-internal proof fn bits_count_marks(bits: u64, count: Int, is_counted: fn(Int) -> Bool) {
+pub proof fn bits_count_marks(bits: u64, count: Int, is_counted: fn(Int) -> Bool) {
   require 0 <= count <= 64, is_within(bits, count)
   require every k in 0..count { has_mark(bits, k) == is_counted(k) }
   decreases count
@@ -30,12 +30,12 @@ proof fn without_last_mark(bits: u64, count: Int) {
   claim bits.count_ones() == (bits & ~last).count_ones() + Int(has_mark(bits, count - 1))
 }
 
-internal proof fn disjoint_counts(a: u64, b: u64) {
+pub proof fn disjoint_counts(a: u64, b: u64) {
   require (a & b) == 0
   claim (a | b).count_ones() == a.count_ones() + b.count_ones()
 }
 
-internal proof fn same_marks_are_equal(a: u64, b: u64, count: Int) {
+pub proof fn same_marks_are_equal(a: u64, b: u64, count: Int) {
   require 1 <= count <= 64, every k in 0..count { has_mark(a, k) == has_mark(b, k) }
   claim a >> (64 - count) == b >> (64 - count)
 

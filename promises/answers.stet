@@ -42,6 +42,19 @@ pub spec fn Answer.further(self, count: Int) -> Answer {
   :found(Fix { ..fix, position: fix.place().further(count).position })
 }
 
+// A fix is on the track, has a whole window of plates behind it, and is within the limit.
+// `is_answer` implies this, but is too much for a build to work from. So this is claimed beside it,
+// and lets a caller use a fix's position, as in `track.plate(fix.position)`, with no test at run
+// time.
+pub spec fn Track.is_plausible(self, answer: Answer) -> Bool {
+  if answer is :found(fix) {
+    behind = if fix.direction is :forward { fix.position + 1 } else { @length() - fix.position }
+    0 <= fix.position < @length() and behind >= @window() and fix.misread <= @correction_limit()
+  } else {
+    true
+  }
+}
+
 // Whether this is the answer that a look at every place would give.
 pub spec fn Track.is_answer(self, answer: Answer, marks: [Mark]) -> Bool {
   opaque

@@ -2,7 +2,7 @@
 // Item i has the key `keys[i]`, and an item whose key is negative is left out.
 
 // How many of the first `count` items have this key.
-internal spec fn tally(keys: [Int], key: Int, count: Int) -> Int {
+pub spec fn tally(keys: [Int], key: Int, count: Int) -> Int {
   decreases count
   claim 0 <= result <= max(count, 0)
 
@@ -11,7 +11,7 @@ internal spec fn tally(keys: [Int], key: Int, count: Int) -> Int {
 }
 
 // Where the items with this key begin, once they're sorted.
-internal spec fn first_slot(keys: [Int], key: Int) -> Int {
+pub spec fn first_slot(keys: [Int], key: Int) -> Int {
   decreases key
   claim result >= 0
 
@@ -19,14 +19,14 @@ internal spec fn first_slot(keys: [Int], key: Int) -> Int {
 }
 
 // Where an item goes.
-internal spec fn slot(keys: [Int], item: Int) -> Int {
+pub spec fn slot(keys: [Int], item: Int) -> Int {
   require 0 <= item < keys.size
 
   first_slot(keys, keys[item]) + tally(keys, keys[item], item)
 }
 
 // Whether the items in `from..to` are in their slots.
-internal spec fn are_placed(sorted: [u32], keys: [Int], from: Int, to: Int) -> Bool {
+pub spec fn are_placed(sorted: [u32], keys: [Int], from: Int, to: Int) -> Bool {
   opaque
   every item in 0..keys.size {
     if from <= item < to and keys[item] >= 0 {
@@ -35,13 +35,13 @@ internal spec fn are_placed(sorted: [u32], keys: [Int], from: Int, to: Int) -> B
   }
 }
 
-internal proof fn first_slot_grows(keys: [Int], low: Int, high: Int) {
+pub proof fn first_slot_grows(keys: [Int], low: Int, high: Int) {
   require low <= high
   claim first_slot(keys, low) <= first_slot(keys, high)
 }
 
 // How many of the first `count` items have a key below `end`, and aren't left out.
-internal spec fn tally_below(keys: [Int], end: Int, count: Int) -> Int {
+pub spec fn tally_below(keys: [Int], end: Int, count: Int) -> Int {
   decreases count
   claim 0 <= result <= max(count, 0)
 
@@ -55,7 +55,7 @@ proof fn one_more_key(keys: [Int], key: Int, count: Int) {
 }
 
 // There are no more slots than items, so no count overflows.
-internal proof fn slots_are_items(keys: [Int], end: Int) {
+pub proof fn slots_are_items(keys: [Int], end: Int) {
   require end >= 0
   decreases end
   claim first_slot(keys, end) == tally_below(keys, end, keys.size)
@@ -64,18 +64,18 @@ internal proof fn slots_are_items(keys: [Int], end: Int) {
   if end > 0 { slots_are_items(keys, end - 1) }
 }
 
-internal proof fn slot_is_with_its_key(keys: [Int], item: Int) {
+pub proof fn slot_is_with_its_key(keys: [Int], item: Int) {
   require 0 <= item < keys.size, keys[item] >= 0
   claim first_slot(keys, keys[item]) <= slot(keys, item) < first_slot(keys, keys[item] + 1)
 }
 
-internal proof fn left_out_change_nothing(keys: [Int], from: Int, to: Int) {
+pub proof fn left_out_change_nothing(keys: [Int], from: Int, to: Int) {
   require 0 <= from <= to <= keys.size, every item in from..to { keys[item] < 0 }
   claim every key: Size { tally(keys, key, to) == tally(keys, key, from) }
 }
 
 // Putting an item in its slot disturbs no other.
-internal proof fn placing_keeps_others(sorted: [u32], keys: [Int], from: Int, to: Int, item: u32) {
+pub proof fn placing_keeps_others(sorted: [u32], keys: [Int], from: Int, to: Int, item: u32) {
   require item < keys.size, keys[item] >= 0, slot(keys, item) < sorted.size
   require are_placed(sorted, keys, from, to), from <= to, item == from - 1 or item == to
 
@@ -84,7 +84,7 @@ internal proof fn placing_keeps_others(sorted: [u32], keys: [Int], from: Int, to
 }
 
 // Every slot among a key's has an item with that key.
-internal proof fn slot_is_taken(keys: [Int], key: Int, at: Int, count: Int) {
+pub proof fn slot_is_taken(keys: [Int], key: Int, at: Int, count: Int) {
   require key >= 0, count <= keys.size, 0 <= at - first_slot(keys, key) < tally(keys, key, count)
   decreases count
   claim any item in 0..keys.size { keys[item] == key and slot(keys, item) == at }
@@ -95,7 +95,7 @@ internal proof fn slot_is_taken(keys: [Int], key: Int, at: Int, count: Int) {
 }
 
 // Whether a list has just the items with this key, and each of them once.
-internal spec fn is_bucket(items: [u32], keys: [Int], key: Int) -> Bool {
+pub spec fn is_bucket(items: [u32], keys: [Int], key: Int) -> Bool {
   opaque
   (every at, item in items {
     item < keys.size and keys[item] == key and tally(keys, key, item) == at
@@ -107,7 +107,7 @@ internal spec fn is_bucket(items: [u32], keys: [Int], key: Int) -> Bool {
     }
 }
 
-internal proof fn slots_are_a_bucket(sorted: [u32], keys: [Int], key: Int) {
+pub proof fn slots_are_a_bucket(sorted: [u32], keys: [Int], key: Int) {
   require key >= 0, are_placed(sorted, keys, 0, keys.size), first_slot(keys, key + 1) <= sorted.size
 
   spec items = sorted[first_slot(keys, key)..first_slot(keys, key + 1)]
