@@ -70,9 +70,11 @@ pub spec fn Track.is_answer(self, answer: Answer, marks: [Mark]) -> Bool {
   }
 }
 
+// `a` is tested before `b` is chosen. With both tests innermost, the prover's trial runs can miss a
+// pair that does fit, and call a true claim false.
 pub spec fn Track.do_several_fit(self, marks: [Mark]) -> Bool {
   any a: Place {
-    any b: Place { a != b and @fits(a, marks) and @fits(b, marks) }
+    @fits(a, marks) and any b: Place { a != b and @fits(b, marks) }
   }
 }
 
