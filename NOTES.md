@@ -36,12 +36,20 @@ None.
 - The track has two ends, and isn't a loop.
 - If two places fit, the answer is unknown even when one is nearer, or the vehicle knew where it was
   a mark ago. Less than a full window is unknown even if only one place would fit it.
-- A reckoned place's count of marks stops at 2^63 - 1, which would take centuries to reach.
+- Two turns with no mark between them cancel, and a turn before the first mark changes nothing.
+- A plate's newest mark replaces its older one in the window, even if the newer is hidden.
+- A firm fix sets `marks_since_fix` to 0, and each later mark adds 1, hidden or not. It stops at
+  2^63 - 1, which would take centuries to reach.
+- A mark goes on waiting to be judged through a turn, and counts for the direction in which it was
+  read. One that leaves the window first, or is replaced by a newer mark, is never judged.
+- A plate's count stops at 255 passes in each direction.
 - One right reading clears all of a plate's passes in that direction, so a plate that's only
   sometimes wrong comes and goes from the report.
-- "Too long" means too long for the registers that were tried. Another register may go further.
+- A plan that's too long for the standard registers may not be too long for another.
 - A lengthening past 2^31 - 1 plates is refused for that, even if it would also lack protection.
-- Every track mistakes itself, and none mistakes a line that's shorter than its own window.
+- A track goes by its own window and limit in checking another line, whose window may differ. Every
+  track mistakes itself, and none mistakes a line that's shorter than its own window.
+- Saved counts name only the plates that have passes against them.
 - Counts may name their plates in any order, and come from a track with another window or
   protection. A plate that's off the track is refused even if it has no passes against it. Counts
   that have both faults are refused for their register.
